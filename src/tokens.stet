@@ -27,6 +27,7 @@ pub table Syntax       | message: Str {
   unclosed_comment     | "a comment isn't closed"
   unclosed_bracket     | "a bracket isn't closed"
   unexpected_character | "a character is out of place"
+  bad_address          | "an address is malformed"
 }
 
 const white_space = ascii_set(" \t\r\n")

@@ -1,0 +1,65 @@
+// An email address, apart from how a header happens to spell it.
+
+import ./tokens { Syntax, Token, is_atom_byte }
+
+// `local` is the part before the "@", without quotes or escapes.
+pub data Address { local: Text, domain: Text }
+
+// All the spellings of one mailbox have the same key.
+pub data MailboxKey { local: Text, domain: Text }
+
+// Other people's servers may tell Ann from ann. That's safe to ignore here, since keys only decide
+// what happens to the mailboxes that the table moves.
+pub fn Address.key(self) -> MailboxKey {
+  MailboxKey { local: @local.lower_ascii(), domain: domain_key(@domain) }
+}
+
+pub fn domain_key(domain: Str) -> Text { domain.trim_suffix(".").lower_ascii() }
+
+// Reads the tokens on each side of an "@".
+pub fn Address.parse(local: [Token], domain: [Token]) -> Address fails Syntax {
+  Address { local: join_dotted(local), domain: parse_domain(domain) }
+}
+
+pub fn parse_domain(tokens: [Token]) -> Text fails Syntax {
+  words = tokens.filter(token => not token.is_filler())
+  if words is [word] and word.kind is :literal {
+    return word.text.filter(byte => not byte.is_space()).into_text() else fail :bad_address
+  }
+
+  if words.any(word => word.kind is not :atom) { fail :bad_address }
+  domain = join_dotted(words)
+  if domain.starts_with(".") or domain.contains("..") { fail :bad_address }
+  domain
+}
+
+// Joins words that have a dot between each pair. Extra dots, as in "a..b.", are accepted, since
+// some real mailboxes have them.
+fn join_dotted(tokens: [Token]) -> Text fails Syntax {
+  var joined = List<u8>(), needs_dot = false
+  for token in tokens {
+    if token.is_filler() { continue }
+    if token.kind is not :atom | :quoted { fail :bad_address }
+    if needs_dot and not token.text.starts_with(".") { fail :bad_address }
+    joined.append(token.content())
+    needs_dot = not token.text.ends_with(".")
+  }
+
+  text = joined.into_text() else fail :bad_address
+
+  // Addresses go in the list of changes, and from there to the relay's log.
+  if text.is_empty() or text.has_controls() { fail :bad_address }
+  text
+}
+
+// Returns the local part as a header has to spell it, which is in quotes only if it needs them.
+pub fn Address.spelled_local(self) -> Text {
+  if @local.split('.').all(word => not word.is_empty() and word.bytes.all(is_atom_byte)) {
+    return @local
+  }
+
+  escaped = @local.replace(`\`, `\\`).replace(`"`, `\"`)
+  "\"{escaped}\""
+}
+
+pub fn Address.spelled(self) -> Text { "{@spelled_local()}@{@domain}" }
