@@ -1,7 +1,7 @@
 // The table of moves and exceptions, and where it sends each address.
 
 import ./address { Address, MailboxKey, domain_key, parse_domain }
-import ./tokens { Syntax, Token, tokenize }
+import ./tokens { Syntax, Token, find_kind, tokenize }
 
 type Rule = keep | to_domain(Text) | to_mailbox(Address)
 
@@ -62,8 +62,7 @@ fn parse_rule(line: [u8]) -> (Place, Rule) {
 }
 
 fn parse_place(tokens: [Token]) -> Place fails Syntax {
-  at = tokens.find_where(token => token.kind is :at_sign)
-    else return :domain(host_name(parse_domain(tokens)))
+  at = find_kind(tokens, :at_sign) else return :domain(host_name(parse_domain(tokens)))
 
   address = Address.parse(tokens[..at], tokens[at + 1..])
   :mailbox(Address { local: address.local, domain: host_name(address.domain) })

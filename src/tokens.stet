@@ -28,6 +28,7 @@ pub table Syntax       | message: Str {
   unclosed_bracket     | "a bracket isn't closed"
   unexpected_character | "a character is out of place"
   bad_address          | "an address is malformed"
+  nested_group         | "a group is inside another"
 }
 
 const white_space = ascii_set(" \t\r\n")
@@ -115,6 +116,12 @@ fn word_size(text: [u8]) -> Size {
 
 // Whether this is space or a comment, which may stand between any two tokens.
 pub fn Token.is_filler(self) -> Bool { @kind is :space | :comment }
+
+pub fn find_kind(tokens: [Token], kind: Kind) -> Size? {
+  claim if result is some(at) { at < tokens.size }
+
+  tokens.find_where(token => token.kind == kind)
+}
 
 // Returns what the token says: a quoted string loses its quotes, escapes and line breaks.
 pub fn Token.content(self) -> List<u8> {

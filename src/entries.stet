@@ -1,0 +1,138 @@
+// The grammar of an address list. Each entry keeps its tokens, so that its name and comments are
+// written back as they came.
+
+import ./address { Address }
+import ./tokens { Syntax, Token, find_kind, spell }
+
+// Groups can't nest, so a list is flat, with an entry for each end of a group.
+pub type Entry =
+  | mailbox(Mailbox)
+  | no_domain([Token])  // As in "root" or "<>", which no rule can match.
+  | comments([Token])
+  | group_start([Token])  // This holds the group's name.
+  | group_end([Token])    // This holds any comments after the ";".
+
+// Its tokens are `before`, `local`, an "@", `domain` and `after`. `name` is a part of `before`.
+pub type Mailbox {
+  pub readonly address: Address,
+  pub readonly name: [Token],
+  before: [Token],
+  local: [Token],
+  domain: [Token],
+  after: [Token],
+}
+
+// Outside a group, a ";" is read as a comma, which is what people who type one mean.
+pub fn parse_entries(tokens: [Token]) -> List<Entry> fails Syntax {
+  var entries = List<Entry>(), rest = tokens, is_in_group = false
+  while not rest.is_empty() {
+    piece = rest[..piece_size(rest)]
+    separator = rest.get(piece.size)?.kind
+    rest = rest[min(piece.size + 1, rest.size)..]
+
+    if separator is some(:colon) {
+      if is_in_group { fail :nested_group }
+      entries.push(:group_start(piece))
+      is_in_group = true
+    } else if piece.any(token => token.kind is not :space) {
+      entries.push(parse_member(piece))
+    }
+
+    if separator is some(:semicolon) and is_in_group {
+      end = rest.find_where(token => not token.is_filler()) else rest.size
+      entries.push(:group_end(rest[..end]))
+      rest = rest[end..]
+      is_in_group = false
+    }
+  }
+
+  if is_in_group { entries.push(:group_end(rest)) }
+  entries
+}
+
+// Counts the tokens before the first separator that's outside angle brackets.
+fn piece_size(tokens: [Token]) -> Size {
+  claim result <= tokens.size
+
+  var is_in_brackets = false
+  for at, token in tokens {
+    if token.kind is :comma | :colon | :semicolon and not is_in_brackets { return at }
+    if token.kind is :open_angle | :close_angle { is_in_brackets = token.kind is :open_angle }
+  }
+
+  tokens.size
+}
+
+fn parse_member(tokens: [Token]) -> Entry fails Syntax {
+  if tokens.all(token => token.is_filler()) { return :comments(tokens) }
+
+  (start, end) = address_range(tokens)
+  spelling = tokens[start..end]
+  at = find_kind(spelling, :at_sign) else return :no_domain(tokens)
+  local = spelling[..at]
+  domain = spelling[at + 1..]
+  :mailbox(Mailbox {
+    address: Address.parse(local, domain),
+    name: tokens[..find_kind(tokens, :open_angle) else 0],
+    before: tokens[..start],
+    local,
+    domain,
+    after: tokens[end..],
+  })
+}
+
+// If there are angle brackets, the address is in them, and all that's before them is a name, even
+// if it has an "@" that should have been quoted.
+fn address_range(tokens: [Token]) -> (Size, Size) fails Syntax {
+  claim if succeeds { result.0 <= result.1 <= tokens.size }
+
+  match (find_kind(tokens, :open_angle), find_kind(tokens, :close_angle)) {
+    (none, none) => (0, tokens.size)
+    (some(_), none) => fail :unclosed_bracket
+    (some(open), some(close)) if open < close => {
+      // More words could be a second recipient, whose comma is missing.
+      if tokens[close + 1..].any(token => not token.is_filler()) { fail :unexpected_character }
+      (open + 1 + route_size(tokens[open + 1..close]), close)
+    }
+    else => fail :unexpected_character
+  }
+}
+
+// Counts the tokens of an obsolete source route, as in <@relay.example:ann@old.example>.
+fn route_size(tokens: [Token]) -> Size {
+  claim result <= tokens.size
+
+  colon = find_kind(tokens, :colon) else return 0
+  first = tokens.first_where(token => not token.is_filler())?.kind
+  if first is some(:at_sign | :comma) { colon + 1 } else { 0 }
+}
+
+// Writes the mailbox with `address` in place of its own. A half that's the same keeps its spelling.
+pub fn Mailbox.spell_as(self, address: Address) -> List<u8> {
+  local = address.spelled_local()
+
+  var tokens = copy @before
+  if address.local == @address.local {
+    tokens.extend(@local)
+  } else {
+    tokens.append(reworded(@local, local))
+  }
+
+  tokens.push(Token { kind: :at_sign, text: "@" })
+  if address.domain == @address.domain {
+    tokens.extend(@domain)
+  } else {
+    tokens.append(reworded(@domain, address.domain))
+  }
+
+  tokens.extend(@after)
+  spell(tokens)
+}
+
+// Puts `text` in place of all the words, and keeps any comments that are among them.
+fn reworded(tokens: [Token], text: [u8]) -> List<Token> {
+  start = tokens.find_where(token => not token.is_filler()) else panic("an address has words")
+  var replaced = copy tokens[..start]
+  replaced.push(Token { kind: :atom, text })
+  replaced + tokens[start..].filter(token => token.is_filler())
+}
