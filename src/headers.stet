@@ -1,0 +1,78 @@
+// Splits the top of a message into its headers, and says which of them hold addresses.
+
+import ./tokens { HeaderFault }
+
+// The headers that hold addresses. Return-Path isn't one of them, since it belongs to delivery.
+pub table Field               | title: Str                    | is_blind: Bool {
+  from                        | "From"                        | false
+  sender                      | "Sender"                      | false
+  reply_to                    | "Reply-To"                    | false
+  to                          | "To"                          | false
+  cc                          | "Cc"                          | false
+  bcc                         | "Bcc"                         | true
+  resent_from                 | "Resent-From"                 | false
+  resent_sender               | "Resent-Sender"               | false
+  resent_reply_to             | "Resent-Reply-To"             | false
+  resent_to                   | "Resent-To"                   | false
+  resent_cc                   | "Resent-Cc"                   | false
+  resent_bcc                  | "Resent-Bcc"                  | true
+  mail_followup_to            | "Mail-Followup-To"            | false
+  mail_reply_to               | "Mail-Reply-To"               | false
+  disposition_notification_to | "Disposition-Notification-To" | false
+}
+
+// A header that was refused. `line` is where it starts, counting from 1.
+pub data BadHeader { line: Int, fault: HeaderFault }
+
+// Says what's wrong, in words for a log. It never quotes the header, which may be a Bcc.
+export fn BadHeader.message(self) -> Text { "line {@line}: {@fault.message}" }
+
+pub data Header {
+  line: Int,
+  text: [u8],  // All of its lines, with their endings.
+  name: [u8],
+  value: [u8],
+  field: Field?,  // This is none if it doesn't hold addresses.
+}
+
+pub fn Header.is_blind(self) -> Bool { @field is some(field) and field.is_blind }
+
+// Returns the headers before the first empty line, and how many bytes they take up.
+pub fn split_headers(message: [u8]) -> (List<Header>, Size) fails BadHeader {
+  claim if succeeds { result.1 <= message.size }
+
+  var headers = List<Header>(), rest = message, line = 1
+  while rest is not [] | ['\n', ..] | ['\r', '\n', ..] {
+    text = rest[..header_size(rest)]
+    headers.push(parse_header(text, line) catch fault { fail BadHeader { line, fault } })
+    line += text.count(byte => byte == '\n')
+    rest = rest[text.size..]
+  }
+
+  (headers, message.size - rest.size)
+}
+
+// A header goes on for as long as its lines begin with a space or a tab.
+fn header_size(text: [u8]) -> Size {
+  claim min(1, text.size) <= result <= text.size
+
+  for at, byte in text {
+    if byte == '\n' and text.get(at + 1) is not some(' ' | '\t') { return at + 1 }
+  }
+
+  text.size
+}
+
+// Another program might find a Bcc in what's refused here, so it can't just be passed on.
+fn parse_header(text: [u8], line: Int) -> Header fails HeaderFault {
+  for at, byte in text {
+    if byte == '\r' and text.get(at + 1) is not some('\n') { fail :bare_carriage_return }
+  }
+
+  colon = text.find(':') else fail :not_a_header
+  name = text[..colon].trim_end()  // The obsolete syntax allows "To :".
+  if name.is_empty() or name.any(byte => byte is not '!'..='~') { fail :not_a_header }
+
+  field = Field.all.first_where(field => name.equals_no_case_ascii(field.title))
+  Header { line, text, name, value: text[colon + 1..], field }
+}
