@@ -31,6 +31,7 @@ pub table HeaderFault  | message: Str {
   nested_group         | "a group is inside another"
   not_a_header         | "this isn't a header"
   bare_carriage_return | "a carriage return has no line feed after it"
+  cannot_fold          | "a word is too long for a line of 998 bytes"
 }
 
 const white_space = ascii_set(" \t\r\n")
