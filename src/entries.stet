@@ -107,8 +107,51 @@ fn route_size(tokens: [Token]) -> Size {
   if first is some(:at_sign | :comma) { colon + 1 } else { 0 }
 }
 
+pub fn mailboxes(entries: [Entry]) -> List<Mailbox> {
+  entries.filter_map(entry => if entry is :mailbox(mailbox) { some(mailbox) } else { none })
+}
+
+// Writes a list as items for folding, each with the punctuation that follows it. `addresses` has
+// what to write for each mailbox, in order.
+pub fn spell_entries(entries: [Entry], addresses: [Address]) -> List<List<u8>> {
+  var list = Items {}, next = 0
+  for entry in entries {
+    match entry {
+      :mailbox(mailbox) => {
+        list.add(mailbox.spell_as(addresses[next]))
+        next += 1
+      }
+      :no_domain(tokens) | :comments(tokens) => list.add(spell(tokens))
+      :group_start(name) => {
+        list.add(concat([spell(name), ":"]))
+        list.needs_comma = false
+      }
+      :group_end(comments) => {
+        list.attach(";")
+        if find_kind(comments, :comment) is not none { list.items.push(spell(comments)) }
+        list.needs_comma = true
+      }
+    }
+  }
+
+  list.items
+}
+
+type Items { items: List<List<u8>> = [], needs_comma: Bool = false }
+
+fn Items.add(edit self, take item: List<u8>) {
+  if @needs_comma { @attach(",") }
+  @items.push(item)
+  @needs_comma = true
+}
+
+fn Items.attach(edit self, punctuation: [u8]) {
+  edit last = @items.last() else panic("punctuation follows an item")
+  last.extend(punctuation)
+}
+
 // Writes the mailbox with `address` in place of its own. A half that's the same keeps its spelling.
-pub fn Mailbox.spell_as(self, address: Address) -> List<u8> {
+fn Mailbox.spell_as(self, address: Address) -> List<u8> {
   local = address.spelled_local()
 
   var tokens = copy @before

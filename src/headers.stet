@@ -21,6 +21,9 @@ pub table Field               | title: Str                    | is_blind: Bool {
   disposition_notification_to | "Disposition-Notification-To" | false
 }
 
+// Returns the header's usual name, such as "Reply-To".
+export fn Field.header_name(self) -> Str { @title }
+
 // A header that was refused. `line` is where it starts, counting from 1.
 pub data BadHeader { line: Int, fault: HeaderFault }
 
@@ -36,6 +39,11 @@ pub data Header {
 }
 
 pub fn Header.is_blind(self) -> Bool { @field is some(field) and field.is_blind }
+
+// This is none for a header of one line that ends with the input.
+pub fn Header.line_ending(self) -> Str? {
+  if @text.contains("\r\n") { "\r\n" } else if @text.has('\n') { "\n" } else { none }
+}
 
 // Returns the headers before the first empty line, and how many bytes they take up.
 pub fn split_headers(message: [u8]) -> (List<Header>, Size) fails BadHeader {

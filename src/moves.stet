@@ -80,8 +80,18 @@ fn host_name(domain: Str) -> Text fails HeaderFault {
   domain.trim_suffix(".")
 }
 
-// Returns the address that mail for `address` should show. Only one rule is ever applied.
-pub fn Table.destination(self, address: Address) -> Address {
+// Returns the address to write in place of `address`. A rule that leads back to the same mailbox
+// doesn't even change its spelling.
+pub fn Table.new_address(self, address: Address) -> Address {
+  claim result.key() == @destination(address).key()
+  claim result == address or result == @destination(address)
+
+  destination = @destination(address)
+  if destination.key() == address.key() { address } else { destination }
+}
+
+// Only one rule is ever applied.
+fn Table.destination(self, address: Address) -> Address {
   spec own_rule = @mailboxes.get(address.key())
   spec domain_rule = @domains.get(address.key().domain)
 
