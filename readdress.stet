@@ -5,7 +5,8 @@ import ./src/entries { Entry, mailboxes, parse_entries, spell_entries }
 import ./src/folding { fold, is_well_folded }
 import ./src/headers { BadHeader, Field, Header, split_headers }
 import ./src/moves { Table }
-import ./src/tokens { HeaderFault, Token, tokenize }
+import ./src/tokens { Token, tokenize }
+import ./src/faults
 
 // What happened to one mailbox in one header.
 pub data Change { field: Field, old_address: Text, new_address: Text }
@@ -52,7 +53,7 @@ fn entries_of(header: Header, tokens: [Token]) -> List<Entry> fails BadHeader {
 }
 
 fn Part.add(edit self, header: Header, entries: [Entry], addresses: [Address], ending: Str)
-    fails HeaderFault {
+    fails faults.HeaderFault {
   field = header.field else return @add_lines(header.text, ending)
 
   var changes = List<Change>()

@@ -4,6 +4,7 @@
 // This works on bytes, since real names come in all sorts of character sets.
 
 import ./encoded_words { EncodedWord }
+import ./faults
 
 pub type Kind =
   | space  // This includes the line breaks of a folded header.
@@ -21,23 +22,10 @@ pub type Kind =
 
 pub data Token { kind: Kind, text: [u8] }
 
-// Why a header was refused.
-pub table HeaderFault  | message: Str {
-  unclosed_quote       | "a quotation mark isn't closed"
-  unclosed_comment     | "a comment isn't closed"
-  unclosed_bracket     | "a bracket isn't closed"
-  unexpected_character | "a character is out of place"
-  bad_address          | "an address is malformed"
-  nested_group         | "a group is inside another"
-  not_a_header         | "this isn't a header"
-  bare_carriage_return | "a carriage return has no line feed after it"
-  cannot_fold          | "a word is too long for a line of 998 bytes"
-}
-
 const white_space = ascii_set(" \t\r\n")
 const atom_punctuation = ascii_set(".!#$%&'*+-/=?^_`\{|}~")
 
-pub fn tokenize(value: [u8]) -> List<Token> fails HeaderFault {
+pub fn tokenize(value: [u8]) -> List<Token> fails faults.HeaderFault {
   var tokens = List<Token>(), rest = value
   while not rest.is_empty() {
     (kind, size) = first_token(rest)
@@ -48,7 +36,7 @@ pub fn tokenize(value: [u8]) -> List<Token> fails HeaderFault {
   tokens
 }
 
-fn first_token(text: [u8]) -> (Kind, Size) fails HeaderFault {
+fn first_token(text: [u8]) -> (Kind, Size) fails faults.HeaderFault {
   require not text.is_empty()
   claim if succeeds { 1 <= result.1 <= text.size }
 
