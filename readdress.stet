@@ -4,12 +4,20 @@ import ./src/address { Address }
 import ./src/entries { Entry, mailboxes, parse_entries, spell_entries }
 import ./src/folding { fold, is_well_folded }
 import ./src/headers { BadHeader, Field, Header, split_headers }
+import ./src/merging { Identity, Listing, Role, choose_keepers }
 import ./src/moves { Table }
 import ./src/tokens { Token, tokenize }
 import ./src/faults
 
-// What happened to one mailbox in one header.
-pub data Change { field: Field, old_address: Text, new_address: Text }
+// What happened to one mailbox in one header: it moved, or was merged, or both.
+pub data Change {
+  field: Field,
+  old_address: Text,
+  // This is the same as `old_address` if the mailbox didn't move.
+  new_address: Text,
+  // If it was removed as a duplicate, this is the header that still lists it.
+  merged_into: Field? = none,
+}
 
 // Some headers, each with its line ending, and the changes that were made to them, both in order.
 pub data Part { headers: List<u8> = [], changes: List<Change> = [] }
@@ -26,16 +34,20 @@ pub data Rewritten {
 // Rewrites the headers at the top of `message`, which may be followed by its body.
 export fn rewrite(moves: Table, message: [u8]) -> Rewritten fails BadHeader {
   (headers, size_read) = split_headers(message)
+  tokens = headers.map(header => tokens_of(header))
+  entries = List.filled_by(headers.size, at => entries_of(headers[at], tokens[at]))
+  outcomes = decide(moves, headers, entries)
+
   usual_ending = headers.first_where(header => not header.is_blind())?.line_ending() else "\r\n"
-
   var visible = Part {}, blind = Part {}
-  for header in headers {
-    tokens = tokens_of(header)
-    entries = entries_of(header, tokens)
-    addresses = mailboxes(entries).map(mailbox => moves.new_address(mailbox.address))
-
+  for at, header in headers {
     edit part = if header.is_blind() { blind } else { visible }
-    part.add(header, entries, addresses, header.line_ending() else usual_ending) catch fault {
+    part.add(
+      header,
+      entries[at],
+      outcomes[at],
+      header.line_ending() else usual_ending,
+    ) catch fault {
       fail BadHeader { line: header.line, fault }
     }
   }
@@ -52,29 +64,86 @@ fn entries_of(header: Header, tokens: [Token]) -> List<Entry> fails BadHeader {
   parse_entries(tokens) catch fault { fail BadHeader { line: header.line, fault } }
 }
 
-fn Part.add(edit self, header: Header, entries: [Entry], addresses: [Address], ending: Str)
+// What's to be done with one mailbox.
+data Outcome { address: Address, merged_into: Field? = none }
+
+// Where a mailbox is: which header, and which of that header's mailboxes.
+data Position { field: Field, header: Size, mailbox: Size }
+
+// Returns an outcome for each mailbox of each header.
+fn decide(moves: Table, headers: [Header], entries: [List<Entry>]) -> List<List<Outcome>> {
+  var outcomes = List.filled(headers.size, List<Outcome>())
+  var listings = List<Listing>(), positions = List<Position>()
+  for at, header in headers {
+    field = header.field else continue
+    for index, mailbox in mailboxes(entries[at]) {
+      address = moves.new_address(mailbox.address)
+      listings.push(listing(field, header.line, mailbox.address, address))
+      positions.push(Position { field, header: at, mailbox: index })
+      outcomes[at].push(Outcome { address })
+    }
+  }
+
+  for at, keeper in choose_keepers(listings) {
+    position = positions[at]
+    if keeper != at {
+      outcomes[position.header][position.mailbox].merged_into = positions[keeper].field
+    }
+  }
+
+  outcomes
+}
+
+fn listing(field: Field, line: Int, old_address: Address, new_address: Address) -> Listing {
+  role: Role = if field.is_blind { :blind } else if field is :cc { :copied } else { :direct }
+  who = Identity {
+    audience: if field is :to | :cc | :bcc { :recipients } else { :header(line) },
+    mailbox: new_address.key(),
+  }
+
+  Listing { who, role, has_moved: new_address != old_address }
+}
+
+fn Part.add(edit self, header: Header, entries: [Entry], outcomes: [Outcome], ending: Str)
     fails faults.HeaderFault {
   field = header.field else return @add_lines(header.text, ending)
-
-  var changes = List<Change>()
-  for index, mailbox in mailboxes(entries) {
-    address = addresses[index]
-    if address == mailbox.address { continue }
-    changes.push(Change {
-      field,
-      old_address: mailbox.address.spelled(),
-      new_address: address.spelled(),
-    })
-  }
+  changes = list_changes(field, entries, outcomes)
 
   // Leaving a header alone keeps any signature over it valid.
   if changes.is_empty() and is_well_folded(header.text) { return @add_lines(header.text, ending) }
-
-  for line in fold(header.name, spell_entries(entries, addresses)) { @add_lines(line, ending) }
   @changes.append(changes)
+
+  kept =
+    outcomes.map(outcome => if outcome.merged_into is none { some(outcome.address) } else { none })
+  if is_emptied(entries, kept) { return }
+  for line in fold(header.name, spell_entries(entries, kept)) { @add_lines(line, ending) }
 }
 
 fn Part.add_lines(edit self, text: [u8], ending: Str) {
   @headers.extend(text)
   if not text.ends_with("\n") { @headers.extend(ending) }
+}
+
+fn list_changes(field: Field, entries: [Entry], outcomes: [Outcome]) -> List<Change> {
+  var changes = List<Change>()
+  for index, mailbox in mailboxes(entries) {
+    Outcome { address, merged_into } = outcomes[index]
+    if address == mailbox.address and merged_into is none { continue }
+    changes.push(Change {
+      field,
+      old_address: mailbox.address.spelled(),
+      new_address: address.spelled(),
+      merged_into,
+    })
+  }
+
+  changes
+}
+
+// Whether merging has left nothing but comments. Such a header is dropped, since an empty Cc is
+// illegal, and an empty Bcc says that there were blind copies.
+fn is_emptied(entries: [Entry], kept: [Address?]) -> Bool {
+  not kept.is_empty()
+    and kept.all(address => address is none)
+    and entries.all(entry => entry is :mailbox(_) | :comments(_))
 }

@@ -113,13 +113,13 @@ pub fn mailboxes(entries: [Entry]) -> List<Mailbox> {
 }
 
 // Writes a list as items for folding, each with the punctuation that follows it. `addresses` has
-// what to write for each mailbox, in order.
-pub fn spell_entries(entries: [Entry], addresses: [Address]) -> List<List<u8>> {
+// what to write for each mailbox, in order, or none to leave it out.
+pub fn spell_entries(entries: [Entry], addresses: [Address?]) -> List<List<u8>> {
   var list = Items {}, next = 0
   for entry in entries {
     match entry {
       :mailbox(mailbox) => {
-        list.add(mailbox.spell_as(addresses[next]))
+        if addresses[next] is some(address) { list.add(mailbox.spell_as(address)) }
         next += 1
       }
       :no_domain(tokens) | :comments(tokens) => list.add(spell(tokens))
