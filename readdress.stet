@@ -12,6 +12,8 @@ import ./src/faults
 // What happened to one mailbox in one header: it moved, or was merged, or both.
 pub data Change {
   field: Field,
+  // Its display name, decoded and safe to log. This is empty if it has none.
+  name: Text = "",
   old_address: Text,
   // This is the same as `old_address` if the mailbox didn't move.
   new_address: Text,
@@ -131,6 +133,7 @@ fn list_changes(field: Field, entries: [Entry], outcomes: [Outcome]) -> List<Cha
     if address == mailbox.address and merged_into is none { continue }
     changes.push(Change {
       field,
+      name: mailbox.display_name(),
       old_address: mailbox.address.spelled(),
       new_address: address.spelled(),
       merged_into,

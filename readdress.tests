@@ -15,7 +15,7 @@ test "addresses move as the table says, and each move is listed" {
   expect result.headers == "To: Al@new, dee@sales.old, Bob <robert@new>, cy@old, same@old\r\n"
   expect result.changes == [
     Change { field: :to, old_address: "Al@Sales.Old", new_address: "Al@new" },
-    Change { field: :to, old_address: "bob@old", new_address: "robert@new" },
+    Change { field: :to, name: "Bob", old_address: "bob@old", new_address: "robert@new" },
   ]
 }
 
@@ -123,4 +123,13 @@ test "a blind copy gives way to a visible one, and lends it nothing" {
   expect result.visible == Part { headers: "Cc: ann@new\n".bytes }
   expect result.blind.headers == "Bcc: robert@new\n"
   expect result.blind.changes.map(change => change.merged_into) == [some(:cc), none]
+}
+
+fn listed_name(name: Str) -> Text { rewritten("To: {name} <ann@old>\n").visible.changes[0].name }
+
+test listed_name {
+  `"Lee, \"Ann\""(Sales)  Jr.`        => `Lee, "Ann" Jr.`
+  "=?utf-8?Q?Zo?=\n =?utf-8?B?w6s=?=" => "Zoë"
+  `"=?utf-8?Q?Zo=C3=AB?="`            => "Zoë"
+  "=?utf-8?Q?a=0Ab=09c?="             => "a\u{fffd}b c"
 }

@@ -2,6 +2,7 @@
 // written back as they came.
 
 import ./address { Address }
+import ./encoded_words { decode_words }
 import ./tokens { Token, find_kind, spell }
 import ./faults
 
@@ -16,7 +17,7 @@ pub type Entry =
 // Its tokens are `before`, `local`, an "@", `domain` and `after`. `name` is a part of `before`.
 pub type Mailbox {
   pub readonly address: Address,
-  pub readonly name: [Token],
+  name: [Token],
   before: [Token],
   local: [Token],
   domain: [Token],
@@ -106,6 +107,16 @@ fn route_size(tokens: [Token]) -> Size {
   colon = find_kind(tokens, :colon) else return 0
   first = tokens.first_where(token => not token.is_filler())?.kind
   if first is some(:at_sign | :comma) { colon + 1 } else { 0 }
+}
+
+// Returns the name as a person would read it, with U+FFFD for anything that could forge a line in a
+// log. Encoded words are decoded even inside quotes, where some mailers put them.
+pub fn Mailbox.display_name(self) -> Text {
+  words = @name.split_where(token => token.is_filler()).filter(run => not run.is_empty())
+  name = decode_words(words.map(run => run.flat_map(token => token.content())).join(" "))
+  Text.from_chars(name.replace("\t", " ")
+    .char_list()
+    .map(char => if char.is_unsafe_to_print() { '\u{fffd}' } else { char }))
 }
 
 pub fn mailboxes(entries: [Entry]) -> List<Mailbox> {
