@@ -1,0 +1,50 @@
+"""Runs the built C caller on the example, and on input that it has to refuse."""
+
+import subprocess
+import tempfile
+import unittest
+from pathlib import Path
+
+
+def run_filter(message, *arguments):
+    return subprocess.run(["dist/filter", *arguments], input=message, capture_output=True, timeout=60)
+
+
+class FilterTest(unittest.TestCase):
+    def test_the_example(self):
+        with tempfile.NamedTemporaryFile() as blind:
+            message = Path("examples/message.eml").read_bytes()
+            result = run_filter(message, "examples/moves.txt", blind.name)
+            blind_lines = blind.read().decode().splitlines()
+
+        self.assertEqual(result.returncode, 0)
+        self.assertEqual(result.stdout.decode().splitlines(), [
+            "From: =?utf-8?Q?Zo=C3=AB?= <zoe@new.example>",
+            'To: "ann@old.example" <ann@new.example>, Sales: dee@sales.old.example,',
+            " sam@new.example (was (once) sam@sales.old.example);",
+            "Cc: cy@old.example",
+            "Subject: New addresses",
+            "",
+            "Is ann@old.example still in use?",
+        ])
+        self.assertEqual(result.stderr.decode().splitlines(), [
+            "# From: zoe@sales.old.example -> zoe@new.example (Zoë)",
+            "# To: ann@old.example -> ann@new.example (ann@old.example)",
+            "# To: sam@sales.old.example -> sam@new.example",
+            "# Cc: ann@new.example -> ann@new.example (Ann Lee), merged into To",
+        ])
+        self.assertEqual(blind_lines, [
+            "Bcc: robert@new.example",
+            "# Bcc: bob@old.example -> robert@new.example",
+            "# Bcc: sam@new.example -> sam@new.example, merged into To",
+        ])
+
+    def test_a_refused_message_is_neither_sent_nor_quoted(self):
+        result = run_filter(b"To: a@x\nBcc: <secret@x\n", "examples/moves.txt")
+        self.assertEqual((result.returncode, result.stdout), (1, b""))
+        self.assertEqual(result.stderr, b"message: line 2: a bracket isn't closed\n")
+
+    def test_it_needs_a_good_table(self):
+        for arguments in [[], ["examples/missing.txt"], ["examples/message.eml"]]:
+            result = run_filter(b"", *arguments)
+            self.assertEqual((result.returncode, result.stdout), (2, b""))
