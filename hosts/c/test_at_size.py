@@ -1,0 +1,70 @@
+"""Runs the built C caller on large and hostile input, and against another mail parser."""
+
+import email.policy
+import random
+import tempfile
+import unittest
+from email.header import Header
+
+from test_filter import run_filter
+
+
+def rewrite(message, rules="move old.example new.example"):
+    with tempfile.NamedTemporaryFile("w") as table:
+        table.write(rules)
+        table.flush()
+        result = run_filter(message.encode(), table.name)
+    result.check_returncode()
+    return result.stdout.decode()
+
+
+def read_with_python(message):
+    header = email.message_from_string(message, policy=email.policy.default)["To"]
+    return [
+        (group.display_name, address.display_name, address.username, address.domain)
+        for group in header.groups
+        for address in group.addresses
+    ]
+
+
+def random_entry(rng, number):
+    words = " ".join(rng.choices(["Lee,", "<a@old.example>", r"\"", r"\\", r"\ x", " ;"], k=rng.randint(1, 20)))
+    encoded = Header("Zoë, a@old.example", rng.choice(["utf-8", "iso-8859-1"])).encode()
+    local = rng.choice([f"u{number}", f"u.{number}", f'"u {number}"', f'"{number}@old.example"'])
+    address = f"{local}@{rng.choice(['old.example', 'other.example'])}"
+    entry = rng.choice([address, f'"{words}" <{address}>', f"{encoded} <{address}>", f"{address} (({words}))"])
+    return rng.choice([entry, entry, f"Team {number}: {entry}, v{number}@old.example;"])
+
+
+class PeerTest(unittest.TestCase):
+    def test_python_reads_the_same_people_before_and_after(self):
+        rng = random.Random(1)
+        for _ in range(100):
+            message = "To: " + ",".join(random_entry(rng, number) for number in range(10)) + "\n"
+            expected = [
+                (group, name, local, "new.example" if domain == "old.example" else domain)
+                for group, name, local, domain in read_with_python(message)
+            ]
+            self.assertGreaterEqual(len(expected), 10)
+            self.assertEqual(read_with_python(rewrite(message)), expected, message)
+
+
+# These would run past run_filter's time limit if any step were quadratic.
+class SizeTest(unittest.TestCase):
+    def test_many_rules_and_recipients(self):
+        old = [f"u{number}@old.example" for number in range(100_000)]
+        new = [address.replace("old", "new") for address in old]
+        rules = "".join(f"move {address} new.example\n" for address in old)
+        result = rewrite(f"Cc: {','.join(new)}\nTo: {','.join(old)}\n", rules)
+
+        self.assertTrue(result.replace("\n ", " ") == f"To: {', '.join(new)}\n")
+        self.assertLessEqual(max(map(len, result.splitlines())), 76)
+
+    def test_many_headers(self):
+        self.assertEqual(rewrite("To: a@old.example\n" * 200_000), "To: a@new.example\n")
+
+    def test_hostile_names(self):
+        count = 500_000
+        for name in ["( " * count + ") " * count, "=?a?Q?=?=? " * count, "=?utf-8?Q?a?= " * count]:
+            result = rewrite(f"To: {name}<a@old.example>\n")
+            self.assertTrue(result.replace("\n ", " ") == f"To: {name}<a@new.example>\n")

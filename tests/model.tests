@@ -1,0 +1,160 @@
+// Compares the library with a slow model that's written from SPEC.md and NOTES.md. The model never
+// parses: it knows who is in a message, because it wrote the message.
+
+import ../readdress { rewrite }
+import ../src/moves { Table }
+
+const rules = "keep dee@sales\nmove sales new\nmove al@sales ann@new\nmove ann@old new"
+
+// There are few people, so that they often meet.
+table Person   | before: Str | after: Str {
+  ann_old      | "ann@old"   | "ann@new"
+  ann_in_sales | "ANN@Sales" | "ANN@new"
+  ann_renamed  | "al@sales"  | "ann@new"
+  ann_new      | "ann@NEW"   | "ann@NEW"
+  bo_in_sales  | "bo@sales"  | "bo@new"
+  bo_new       | "bo@new"    | "bo@new"
+  bo_old       | "bo@old"    | "bo@old"
+  dee_kept     | "dee@sales" | "dee@sales"
+  dee_new      | "dee@new"   | "dee@new"
+}
+
+// What's written around an address.
+table Dress | prefix: Str                        | suffix: Str {
+  bare      | ""                                 | ""
+  quoted    | `"ann@old, \"<bo@sales>\"" <`      | ">"
+  commented | "(ann@old) "                       | ` (a (bo@sales, \)) "b)`
+  encoded   | "=?utf-8?Q?bo@sales,_Zo=C3=AB?= <" | ">"
+  unquoted  | "ann@old <"                        | ">"
+}
+
+// To comes before Cc, and Cc before Bcc, in the order of who is kept.
+table Kind | title: Str {
+  to       | "To"
+  cc       | "Cc"
+  bcc      | "Bcc"
+  reply_to | "Reply-To"
+}
+
+data Member { person: Person, dress: Dress }
+type Members = List<Member> where 1 <= it.size <= 5
+data Line { kind: Kind, is_group: Bool, members: Members }
+type Lines = List<Line> where it.size <= 6
+
+fn Member.written(self, address: Str) -> Text { "{@dress.prefix}{address}{@dress.suffix}" }
+
+fn Line.written(self, members: [Text]) -> Text {
+  list = members.map(member => " {member}").join(",")
+  if @is_group { return "{@kind.title}: \"bo@sales\":{list};\r\n" }
+  if members.is_empty() { "" } else { "{@kind.title}:{list}\r\n" }
+}
+
+fn message(lines: [Line]) -> Text {
+  lines
+    .map(line => line.written(line.members.map(member => member.written(member.person.before))))
+    .join("")
+}
+
+data Seat { kind: Kind, line: Int, place: Int, person: Person }
+
+fn kept_seat(lines: [Line], seat: Seat) -> Seat {
+  var rivals = List<Seat>()
+  for at, line in lines {
+    if at != seat.line and (line.kind is :reply_to or seat.kind is :reply_to) { continue }
+    if line.kind is :bcc and seat.kind is not :bcc { continue }
+    for place, member in line.members {
+      if member.person.after.equals_no_case_ascii(seat.person.after) {
+        rivals.push(Seat { kind: line.kind, line: at, place, person: member.person })
+      }
+    }
+  }
+
+  if rivals.all(rival => rival.person.before == rival.person.after) { return seat }
+  rivals.sorted_by(rival => Int(rival.kind))[0]
+}
+
+// Returns the unfolded headers of one part, and its changes.
+fn expected(lines: [Line], is_blind: Bool) -> (Text, List<Text>) {
+  var headers = "", changes = List<Text>()
+  for at, line in lines {
+    if (line.kind is :bcc) != is_blind { continue }
+
+    var members = List<Text>()
+    for place, member in line.members {
+      person = member.person
+      seat = Seat { kind: line.kind, line: at, place, person }
+      kept = kept_seat(lines, seat)
+      change = "{line.kind.title} {person.before} {person.after}"
+      if kept == seat {
+        members.push(member.written(person.after))
+        if person.before != person.after { changes.push("{change} stays") }
+      } else {
+        changes.push("{change} {kept.kind.title}")
+      }
+    }
+
+    headers.add(line.written(members))
+  }
+
+  (headers, changes)
+}
+
+test "the headers and the changes match the model's" (lines: Lines) {
+  result = rewrite(Table.parse(rules), message(lines))
+  for is_blind in [false, true] {
+    part = if is_blind { result.blind } else { result.visible }
+    headers = part.headers.utf8_lossy()
+    changes = part.changes.map(change => {
+      keeper = change.merged_into?.title else "stays"
+      "{change.field.title} {change.old_address} {change.new_address} {keeper}"
+    })
+
+    expect (headers.replace("\r\n ", " "), changes) == expected(lines, is_blind)
+    expect headers.lines().all(line => line.size <= 78 and not line.is_blank())
+  }
+}
+
+test "what's visible is the same as with no Bcc at all" (lines: Lines) {
+  moves = Table.parse(rules)
+  without = message(lines.filter(line => line.kind is not :bcc))
+  expect rewrite(moves, message(lines)).visible == rewrite(moves, without).visible
+}
+
+const scraps: List<Text> = [
+  "ann@old",
+  "ann@new",
+  "<al@sales>",
+  ", ann@old,",
+  ", bo@sales",
+  "\nCc:",
+  "\n ",
+  " ",
+  ",",
+  ":",
+  ";",
+  ".",
+  "@",
+  "<",
+  ">",
+  "(",
+  ")",
+  "\"",
+  "\\",
+  "(c)",
+  "\"q\"",
+  "[1]",
+  "=?utf-8?Q?",
+  "?=",
+  "x".repeat(70),
+]
+
+type Scrap = Int where 0 <= it < 25
+type Scraps = List<Scrap> where it.size <= 8
+
+test "whatever odd header is accepted, its rewrite is final" (picks: Scraps) {
+  moves = Table.parse(rules)
+  value = picks.map(pick => scraps[pick]).join("")
+  once = rewrite(moves, "To: ann@old, {value}\n") catch _ { return }
+  twice = rewrite(moves, once.visible.headers)
+  expect twice.visible.headers == once.visible.headers and twice.visible.changes == []
+}
