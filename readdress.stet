@@ -2,12 +2,12 @@
 
 import ./src/address { Address }
 import ./src/entries { Entry, mailboxes, parse_entries, spell_entries }
+import ./src/faults { HeaderFault }
 import ./src/folding { fold, is_well_folded }
 import ./src/headers { BadHeader, Field, Header, split_headers }
 import ./src/merging { Identity, Listing, Role, choose_keepers }
 import ./src/moves { Table }
 import ./src/tokens { Token, tokenize }
-import ./src/faults
 
 // What happened to one mailbox in one header: it moved, or was merged, or both.
 pub data Change {
@@ -107,7 +107,7 @@ fn listing(field: Field, line: Int, old_address: Address, new_address: Address) 
 }
 
 fn Part.add(edit self, header: Header, entries: [Entry], outcomes: [Outcome], ending: Str)
-    fails faults.HeaderFault {
+    fails HeaderFault {
   field = header.field else return @add_lines(header.text, ending)
   changes = list_changes(field, entries, outcomes)
 

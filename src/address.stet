@@ -1,7 +1,7 @@
 // An email address, apart from how a header happens to spell it.
 
+import ./faults { HeaderFault }
 import ./tokens { Token, is_atom_byte }
-import ./faults
 
 // `local` is the part before the "@", without quotes or escapes.
 pub data Address { local: Text, domain: Text }
@@ -18,11 +18,11 @@ pub fn Address.key(self) -> MailboxKey {
 pub fn domain_key(domain: Str) -> Text { domain.trim_suffix(".").lower_ascii() }
 
 // Reads the tokens on each side of an "@".
-pub fn Address.parse(local: [Token], domain: [Token]) -> Address fails faults.HeaderFault {
+pub fn Address.parse(local: [Token], domain: [Token]) -> Address fails HeaderFault {
   Address { local: join_dotted(local), domain: parse_domain(domain) }
 }
 
-pub fn parse_domain(tokens: [Token]) -> Text fails faults.HeaderFault {
+pub fn parse_domain(tokens: [Token]) -> Text fails HeaderFault {
   words = tokens.filter(token => not token.is_filler())
   if words is [word] and word.kind is :literal {
     return word.text.filter(byte => not byte.is_space()).into_text() else fail :bad_address
@@ -36,7 +36,7 @@ pub fn parse_domain(tokens: [Token]) -> Text fails faults.HeaderFault {
 
 // Joins words that have a dot between each pair. Extra dots, as in "a..b.", are accepted, since
 // some real mailboxes have them.
-fn join_dotted(tokens: [Token]) -> Text fails faults.HeaderFault {
+fn join_dotted(tokens: [Token]) -> Text fails HeaderFault {
   var joined = List<u8>(), needs_dot = false
   for token in tokens {
     if token.is_filler() { continue }

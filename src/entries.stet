@@ -3,8 +3,8 @@
 
 import ./address { Address }
 import ./encoded_words { decode_words }
+import ./faults { HeaderFault }
 import ./tokens { Token, find_kind, spell }
-import ./faults
 
 // Groups can't nest, so a list is flat, with an entry for each end of a group.
 pub type Entry =
@@ -25,7 +25,7 @@ pub type Mailbox {
 }
 
 // Outside a group, a ";" is read as a comma, which is what people who type one mean.
-pub fn parse_entries(tokens: [Token]) -> List<Entry> fails faults.HeaderFault {
+pub fn parse_entries(tokens: [Token]) -> List<Entry> fails HeaderFault {
   var entries = List<Entry>(), rest = tokens, is_in_group = false
   while not rest.is_empty() {
     piece = rest[..piece_size(rest)]
@@ -65,7 +65,7 @@ fn piece_size(tokens: [Token]) -> Size {
   tokens.size
 }
 
-fn parse_member(tokens: [Token]) -> Entry fails faults.HeaderFault {
+fn parse_member(tokens: [Token]) -> Entry fails HeaderFault {
   if tokens.all(token => token.is_filler()) { return :comments(tokens) }
 
   (start, end) = address_range(tokens)
@@ -85,7 +85,7 @@ fn parse_member(tokens: [Token]) -> Entry fails faults.HeaderFault {
 
 // If there are angle brackets, the address is in them, and all that's before them is a name, even
 // if it has an "@" that should have been quoted.
-fn address_range(tokens: [Token]) -> (Size, Size) fails faults.HeaderFault {
+fn address_range(tokens: [Token]) -> (Size, Size) fails HeaderFault {
   claim if succeeds { result.0 <= result.1 <= tokens.size }
 
   match (find_kind(tokens, :open_angle), find_kind(tokens, :close_angle)) {

@@ -1,7 +1,7 @@
 // Folds a header into lines. It only ever puts a line break before a space that's there anyway, so
 // unfolding gives back exactly the same text.
 
-import ./faults
+import ./faults { HeaderFault }
 
 // RFC 5322 asks for lines of at most 78 bytes, and forbids those over 998. RFC 2047 asks for 76 if
 // there's an encoded word, so folding to that suits both.
@@ -18,7 +18,7 @@ pub fn is_well_folded(header: [u8]) -> Bool {
 
 // Returns the lines of a header that has each item after a space. An item is broken only if it's
 // the first, or is too long for a line of its own.
-pub fn fold(name: [u8], items: [List<u8>]) -> List<List<u8>> fails faults.HeaderFault {
+pub fn fold(name: [u8], items: [List<u8>]) -> List<List<u8>> fails HeaderFault {
   claim if succeeds {
     every line in result { line.size <= 998 }
   }

@@ -1,6 +1,6 @@
 // Splits the top of a message into its headers, and says which of them hold addresses.
 
-import ./faults
+import ./faults { HeaderFault }
 
 // The headers that hold addresses. Return-Path isn't one of them, since it belongs to delivery.
 pub table Field               | title: Str                    | is_blind: Bool {
@@ -25,7 +25,7 @@ pub table Field               | title: Str                    | is_blind: Bool {
 export fn Field.header_name(self) -> Str { @title }
 
 // A header that was refused. `line` is where it starts, counting from 1.
-pub data BadHeader { line: Int, fault: faults.HeaderFault }
+pub data BadHeader { line: Int, fault: HeaderFault }
 
 // Says what's wrong, in words for a log. It never quotes the header, which may be a Bcc.
 export fn BadHeader.message(self) -> Text { "line {@line}: {@fault.message}" }
@@ -72,7 +72,7 @@ fn header_size(text: [u8]) -> Size {
 }
 
 // Another program might find a Bcc in what's refused here, so it can't just be passed on.
-fn parse_header(text: [u8], line: Int) -> Header fails faults.HeaderFault {
+fn parse_header(text: [u8], line: Int) -> Header fails HeaderFault {
   for at, byte in text {
     if byte == '\r' and text.get(at + 1) is not some('\n') { fail :bare_carriage_return }
   }

@@ -1,8 +1,8 @@
 // The table of moves and exceptions, and where it sends each address.
 
 import ./address { Address, MailboxKey, domain_key, parse_domain }
+import ./faults { HeaderFault }
 import ./tokens { Token, find_kind, tokenize }
-import ./faults
 
 type Rule = keep | to_domain(Text) | to_mailbox(Address)
 
@@ -39,7 +39,7 @@ export fn Table.parse(text: [u8]) -> Table fails BadRule {
 }
 
 fn Table.add_line(edit self, line: [u8]) fails RuleFault {
-  (source, rule) = parse_rule(line) catch faults.HeaderFault(_) { fail RuleFault.bad_name }
+  (source, rule) = parse_rule(line) catch HeaderFault(_) { fail RuleFault.bad_name }
   is_consistent = match source {
     :mailbox(address) => @mailboxes.get_or_insert(address.key(), rule) == rule
     // That would merge everyone in the domain into one recipient.
@@ -62,7 +62,7 @@ fn parse_rule(line: [u8]) -> (Place, Rule) {
   }
 }
 
-fn parse_place(tokens: [Token]) -> Place fails faults.HeaderFault {
+fn parse_place(tokens: [Token]) -> Place fails HeaderFault {
   at = find_kind(tokens, :at_sign) else return :domain(host_name(parse_domain(tokens)))
 
   address = Address.parse(tokens[..at], tokens[at + 1..])
@@ -71,7 +71,7 @@ fn parse_place(tokens: [Token]) -> Place fails faults.HeaderFault {
 
 // The table is held to more than a header is, so that "*.old.example" is an error, and not a rule
 // that silently matches nobody.
-fn host_name(domain: Str) -> Text fails faults.HeaderFault {
+fn host_name(domain: Str) -> Text fails HeaderFault {
   for byte in domain.bytes {
     if not (byte.is_letter() or byte.is_digit() or byte is '-' | '.' | '_' | 128..=255) {
       fail :bad_address

@@ -4,7 +4,7 @@
 // This works on bytes, since real names come in all sorts of character sets.
 
 import ./encoded_words { EncodedWord }
-import ./faults
+import ./faults { HeaderFault }
 
 pub type Kind =
   | space  // This includes the line breaks of a folded header.
@@ -25,7 +25,7 @@ pub data Token { kind: Kind, text: [u8] }
 const white_space = ascii_set(" \t\r\n")
 const atom_punctuation = ascii_set(".!#$%&'*+-/=?^_`\{|}~")
 
-pub fn tokenize(value: [u8]) -> List<Token> fails faults.HeaderFault {
+pub fn tokenize(value: [u8]) -> List<Token> fails HeaderFault {
   var tokens = List<Token>(), rest = value
   while not rest.is_empty() {
     (kind, size) = first_token(rest)
@@ -36,7 +36,7 @@ pub fn tokenize(value: [u8]) -> List<Token> fails faults.HeaderFault {
   tokens
 }
 
-fn first_token(text: [u8]) -> (Kind, Size) fails faults.HeaderFault {
+fn first_token(text: [u8]) -> (Kind, Size) fails HeaderFault {
   require not text.is_empty()
   claim if succeeds { 1 <= result.1 <= text.size }
 
