@@ -1,7 +1,6 @@
 // Moves the mailboxes in a message's address headers to their new domains.
 
-import ./src/address { Address }
-import ./src/entries { Entry, mailboxes, parse_entries, spell_entries }
+import ./src/entries { Entry, Mailbox, is_emptied, parse_entries, spell_entries }
 import ./src/faults { HeaderFault }
 import ./src/folding { fold, is_well_folded }
 import ./src/headers { BadHeader, Field, Header, split_headers }
@@ -37,21 +36,16 @@ pub data Rewritten {
 export fn rewrite(moves: Table, message: [u8]) -> Rewritten fails BadHeader {
   (headers, size_read) = split_headers(message)
   tokens = headers.map(header => tokens_of(header))
-  entries = List.filled_by(headers.size, at => entries_of(headers[at], tokens[at]))
-  outcomes = decide(moves, headers, entries)
+  var drafts = List.filled_by(headers.size, at => Draft.parse(headers[at], tokens[at]))
+
+  for edit draft in drafts { draft.apply(moves) }
+  mark_duplicates(edit drafts)
 
   usual_ending = headers.first_where(header => not header.is_blind())?.line_ending() else "\r\n"
   var visible = Part {}, blind = Part {}
-  for at, header in headers {
-    edit part = if header.is_blind() { blind } else { visible }
-    part.add(
-      header,
-      entries[at],
-      outcomes[at],
-      header.line_ending() else usual_ending,
-    ) catch fault {
-      fail BadHeader { line: header.line, fault }
-    }
+  for draft in drafts {
+    edit part = if draft.header.is_blind() { blind } else { visible }
+    part.add(draft, usual_ending) catch fault { fail BadHeader { line: draft.header.line, fault } }
   }
 
   Rewritten { visible, blind, size_read }
@@ -62,63 +56,74 @@ fn tokens_of(header: Header) -> List<Token> fails BadHeader {
   tokenize(header.value) catch fault { fail BadHeader { line: header.line, fault } }
 }
 
-fn entries_of(header: Header, tokens: [Token]) -> List<Entry> fails BadHeader {
-  parse_entries(tokens) catch fault { fail BadHeader { line: header.line, fault } }
+// A header that's being rewritten. It has no entries unless it holds addresses.
+data Draft { header: Header, entries: List<Entry> }
+
+fn Draft.parse(header: Header, tokens: [Token]) -> Draft fails BadHeader {
+  entries = parse_entries(tokens) catch fault { fail BadHeader { line: header.line, fault } }
+  Draft { header, entries }
 }
 
-// What's to be done with one mailbox.
-data Outcome { address: Address, merged_into: Field? = none }
+fn Draft.apply(edit self, moves: Table) {
+  for edit entry in @entries {
+    if edit entry is :mailbox(mailbox) { mailbox.new_address = moves.new_address(mailbox.address) }
+  }
+}
 
-// Where a mailbox is: which header, and which of that header's mailboxes.
-data Position { field: Field, header: Size, mailbox: Size }
+// Where a mailbox is: its header, and its place among that header's entries.
+data Position { field: Field, line: Int, entry: Size }
 
-// Returns an outcome for each mailbox of each header.
-fn decide(moves: Table, headers: [Header], entries: [List<Entry>]) -> List<List<Outcome>> {
-  var outcomes = List.filled(headers.size, List<Outcome>())
+fn mark_duplicates(edit drafts: [Draft]) {
   var listings = List<Listing>(), positions = List<Position>()
-  for at, header in headers {
-    field = header.field else continue
-    for index, mailbox in mailboxes(entries[at]) {
-      address = moves.new_address(mailbox.address)
-      listings.push(listing(field, header.line, mailbox.address, address))
-      positions.push(Position { field, header: at, mailbox: index })
-      outcomes[at].push(Outcome { address })
+  for draft in drafts {
+    field = draft.header.field else continue
+    for at, entry in draft.entries {
+      :mailbox(mailbox) = entry else continue
+      listings.push(listing(field, draft.header.line, mailbox))
+      positions.push(Position { field, line: draft.header.line, entry: at })
     }
   }
 
+  var merged_into = Map<Position, Field>()
   for at, keeper in choose_keepers(listings) {
-    position = positions[at]
-    if keeper != at {
-      outcomes[position.header][position.mailbox].merged_into = positions[keeper].field
-    }
+    if keeper != at { merged_into[positions[at]] = positions[keeper].field }
   }
 
-  outcomes
+  for edit draft in drafts {
+    field = draft.header.field else continue
+    for at, edit entry in draft.entries {
+      if edit entry is :mailbox(mailbox) {
+        mailbox.merged_into =
+          merged_into.get(Position { field, line: draft.header.line, entry: at })
+      }
+    }
+  }
 }
 
-fn listing(field: Field, line: Int, old_address: Address, new_address: Address) -> Listing {
+fn listing(field: Field, line: Int, mailbox: Mailbox) -> Listing {
   role: Role = if field.is_blind { :blind } else if field is :cc { :copied } else { :direct }
   who = Identity {
     audience: if field is :to | :cc | :bcc { :recipients } else { :header(line) },
-    mailbox: new_address.key(),
+    mailbox: mailbox.new_address.key(),
   }
 
-  Listing { who, role, has_moved: new_address != old_address }
+  Listing { who, role, has_moved: mailbox.has_moved() }
 }
 
-fn Part.add(edit self, header: Header, entries: [Entry], outcomes: [Outcome], ending: Str)
-    fails HeaderFault {
+fn Part.add(edit self, draft: Draft, usual_ending: Str) fails HeaderFault {
+  Draft { header, entries } = draft
+  ending = header.line_ending() else usual_ending
   field = header.field else return @add_lines(header.text, ending)
-  changes = list_changes(field, entries, outcomes)
+  changes = entries.filter_map(entry => change_to(field, entry))
 
   // Leaving a header alone keeps any signature over it valid.
   if changes.is_empty() and is_well_folded(header.text) { return @add_lines(header.text, ending) }
+
   @changes.append(changes)
 
-  kept =
-    outcomes.map(outcome => if outcome.merged_into is none { some(outcome.address) } else { none })
-  if is_emptied(entries, kept) { return }
-  for line in fold(header.name, spell_entries(entries, kept)) { @add_lines(line, ending) }
+  // An empty Cc is illegal, and an empty Bcc says that there were blind copies.
+  if is_emptied(entries) { return }
+  for line in fold(header.name, spell_entries(entries)) { @add_lines(line, ending) }
 }
 
 fn Part.add_lines(edit self, text: [u8], ending: Str) {
@@ -126,27 +131,15 @@ fn Part.add_lines(edit self, text: [u8], ending: Str) {
   if not text.ends_with("\n") { @headers.extend(ending) }
 }
 
-fn list_changes(field: Field, entries: [Entry], outcomes: [Outcome]) -> List<Change> {
-  var changes = List<Change>()
-  for index, mailbox in mailboxes(entries) {
-    Outcome { address, merged_into } = outcomes[index]
-    if address == mailbox.address and merged_into is none { continue }
-    changes.push(Change {
-      field,
-      name: mailbox.display_name(),
-      old_address: mailbox.address.spelled(),
-      new_address: address.spelled(),
-      merged_into,
-    })
+fn change_to(field: Field, entry: Entry) -> Change? {
+  :mailbox(mailbox) = entry else return none
+  if not mailbox.has_moved() and mailbox.merged_into is none { return none }
+
+  Change {
+    field,
+    name: mailbox.display_name(),
+    old_address: mailbox.address.spelled(),
+    new_address: mailbox.new_address.spelled(),
+    merged_into: mailbox.merged_into,
   }
-
-  changes
-}
-
-// Whether merging has left nothing but comments. Such a header is dropped, since an empty Cc is
-// illegal, and an empty Bcc says that there were blind copies.
-fn is_emptied(entries: [Entry], kept: [Address?]) -> Bool {
-  not kept.is_empty()
-    and kept.all(address => address is none)
-    and entries.all(entry => entry is :mailbox(_) | :comments(_))
 }

@@ -4,6 +4,7 @@
 import ./address { Address }
 import ./encoded_words { decode_words }
 import ./faults { HeaderFault }
+import ./headers { Field }
 import ./tokens { Token, find_kind, spell }
 
 // Groups can't nest, so a list is flat, with an entry for each end of a group.
@@ -17,6 +18,8 @@ pub type Entry =
 // Its tokens are `before`, `local`, an "@", `domain` and `after`. `name` is a part of `before`.
 pub type Mailbox {
   pub readonly address: Address,
+  pub new_address: Address,
+  pub merged_into: Field? = none,  // If it's a duplicate, this is the header that still lists it.
   name: [Token],
   before: [Token],
   local: [Token],
@@ -73,8 +76,10 @@ fn parse_member(tokens: [Token]) -> Entry fails HeaderFault {
   at = find_kind(spelling, :at_sign) else return :no_domain(tokens)
   local = spelling[..at]
   domain = spelling[at + 1..]
+  address = Address.parse(local, domain)
   :mailbox(Mailbox {
-    address: Address.parse(local, domain),
+    address,
+    new_address: address,
     name: tokens[..find_kind(tokens, :open_angle) else 0],
     before: tokens[..start],
     local,
@@ -119,20 +124,25 @@ pub fn Mailbox.display_name(self) -> Text {
     .map(char => if char.is_unsafe_to_print() { '\u{fffd}' } else { char }))
 }
 
-pub fn mailboxes(entries: [Entry]) -> List<Mailbox> {
-  entries.filter_map(entry => if entry is :mailbox(mailbox) { some(mailbox) } else { none })
+pub fn Mailbox.has_moved(self) -> Bool { @new_address != @address }
+
+fn Entry.is_duplicate(self) -> Bool {
+  self is :mailbox(mailbox) and mailbox.merged_into is not none
 }
 
-// Writes a list as items for folding, each with the punctuation that follows it. `addresses` has
-// what to write for each mailbox, in order, or none to leave it out.
-pub fn spell_entries(entries: [Entry], addresses: [Address?]) -> List<List<u8>> {
-  var list = Items {}, next = 0
+// Whether merging has left nothing but comments.
+pub fn is_emptied(entries: [Entry]) -> Bool {
+  entries.any(entry => entry.is_duplicate())
+    and entries.all(entry => entry.is_duplicate() or entry is :comments(_))
+}
+
+// Writes a list as items for folding, each with the punctuation that follows it. Duplicates are
+// left out.
+pub fn spell_entries(entries: [Entry]) -> List<List<u8>> {
+  var list = Items {}
   for entry in entries {
     match entry {
-      :mailbox(mailbox) => {
-        if addresses[next] is some(address) { list.add(mailbox.spell_as(address)) }
-        next += 1
-      }
+      :mailbox(mailbox) => if not entry.is_duplicate() { list.add(mailbox.spelled()) }
       :no_domain(tokens) | :comments(tokens) => list.add(spell(tokens))
       :group_start(name) => {
         list.add(concat([spell(name), ":"]))
@@ -162,26 +172,18 @@ fn Items.attach(edit self, punctuation: [u8]) {
   last.extend(punctuation)
 }
 
-// Writes the mailbox with `address` in place of its own. A half that's the same keeps its spelling.
-fn Mailbox.spell_as(self, address: Address) -> List<u8> {
-  local = address.spelled_local()
-
-  var tokens = copy @before
-  if address.local == @address.local {
-    tokens.extend(@local)
+// Writes the mailbox with its new address. A half that hasn't changed keeps its spelling.
+fn Mailbox.spelled(self) -> List<u8> {
+  new_local = @new_address.spelled_local()
+  new_domain = @new_address.domain
+  local = if @new_address.local == @address.local {
+    copy @local
   } else {
-    tokens.append(reworded(@local, local))
+    reworded(@local, new_local)
   }
 
-  tokens.push(Token { kind: :at_sign, text: "@" })
-  if address.domain == @address.domain {
-    tokens.extend(@domain)
-  } else {
-    tokens.append(reworded(@domain, address.domain))
-  }
-
-  tokens.extend(@after)
-  spell(tokens)
+  domain = if new_domain == @address.domain { copy @domain } else { reworded(@domain, new_domain) }
+  spell(@before + local + [Token { kind: :at_sign, text: "@" }] + domain + @after)
 }
 
 // Puts `text` in place of all the words, and keeps any comments that are among them.

@@ -52,7 +52,7 @@ fn readdressed(value: Str, local: Str) -> Text {
   tokens = tokenize(value)
   entries = parse_entries(tokens)
   [:mailbox(mailbox)] = entries else panic("expected one mailbox")
-  mailbox.spell_as(Address { local, domain: "new" }).utf8_lossy()
+  Mailbox { ..mailbox, new_address: Address { local, domain: "new" } }.spelled().utf8_lossy()
 }
 
 test readdressed {
