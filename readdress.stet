@@ -1,5 +1,8 @@
 // Moves the mailboxes in a message's address headers to their new domains.
 
+// Anyone can send the relay a message, so no index or sum may be left to chance.
+must only panic explicitly
+
 import ./src/entries { Entry, Mailbox, is_emptied, parse_entries, spell_entries }
 import ./src/faults { HeaderFault }
 import ./src/folding { fold, is_well_folded }
@@ -34,6 +37,9 @@ pub data Rewritten {
 
 // Rewrites the headers at the top of `message`, which may be followed by its body.
 export fn rewrite(moves: Table, message: [u8]) -> Rewritten fails BadHeader {
+  claim terminates
+  claim if succeeds { result.size_read <= message.size }
+
   (headers, size_read) = split_headers(message)
   tokens = headers.map(header => tokens_of(header))
   var drafts = List.filled_by(headers.size, at => Draft.parse(headers[at], tokens[at]))
@@ -76,8 +82,12 @@ data Position { field: Field, line: Int, entry: Size }
 fn mark_duplicates(edit drafts: [Draft]) {
   var listings = List<Listing>(), positions = List<Position>()
   for draft in drafts {
+    invariant positions.size == listings.size
+
     field = draft.header.field else continue
     for at, entry in draft.entries {
+      invariant positions.size == listings.size
+
       :mailbox(mailbox) = entry else continue
       listings.push(listing(field, draft.header.line, mailbox))
       positions.push(Position { field, line: draft.header.line, entry: at })

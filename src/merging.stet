@@ -22,6 +22,7 @@ pub data Listing { who: Identity, role: Role, has_moved: Bool }
 // stays.
 pub fn choose_keepers(listings: [Listing]) -> List<Size> {
   claim result.size == listings.size
+  claim every keeper in result { keeper < listings.size }
   claim every at, keeper in result { is_keeper_for(listings, at, keeper) }
 
   best = best_positions(listings)

@@ -115,6 +115,7 @@ fn Table.destination(self, address: Address) -> Address {
 
 fn Rule.apply(self, address: Address) -> Address {
   claim if self is :to_domain(domain) { result.local == address.local and result.domain == domain }
+  claim if self is :to_mailbox(target) { result == target }
 
   match self {
     :keep => address
