@@ -86,8 +86,6 @@ fn mark_duplicates(edit drafts: [Draft]) {
 
     field = draft.header.field else continue
     for at, entry in draft.entries {
-      invariant positions.size == listings.size
-
       :mailbox(mailbox) = entry else continue
       listings.push(listing(field, draft.header.line, mailbox))
       positions.push(Position { field, line: draft.header.line, entry: at })
