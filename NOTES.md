@@ -5,13 +5,26 @@
 - **Who strips Bcc?** The relay keeps delivery, so it needs the Bcc headers, but they mustn't be sent by accident. They come back in a part of their own, and so do the changes to them.
 - **Is `ann+news@` Ann's mailbox?** That depends on the mail system, so it counts as another mailbox. A rule for `ann@` doesn't cover it, and the rule for its domain does.
 - **Do moves chain?** No. With rules from a to b and from b to c, an address at a goes to b. Following on could hand one person's mail to another when a name is reused.
+- **Should Resent-To, Resent-Cc and Resent-Bcc be merged with each other?** A message may have been resent several times, and nothing reliably says which headers belong together. A wrong guess would lose a recipient, so each is merged only within itself.
 
 ## Rules that must always hold
 1. **Only real addresses change.** Text that looks like an address in a name or a comment is never rewritten.
 2. **A mailbox's own rule wins.** It beats the rule for its domain, and an address with no rule stays.
 3. **Nobody is lost.** Everyone who was listed is still listed, at the address that the table gives, and nobody is added.
 4. **A move lists nobody twice,** and the direct recipient is kept over the copied one.
-5. **A blind copy is never revealed.** The visible headers, and their list of changes, are just what they would be with no Bcc.
+5. **A blind copy is never revealed.** The visible headers, and their list of changes, are just what they would be with no Bcc. (A malformed Bcc refuses the whole message.)
 6. **Address headers come back properly folded,** and folding never changes what they say.
 
 ## Other rules
+- The address headers are From, Sender, Reply-To, To, Cc, Bcc, their Resent- forms, Mail-Followup-To, Mail-Reply-To and Disposition-Notification-To. Any other, including Return-Path, is copied byte for byte.
+- Addresses match whatever their ASCII case, quoting, comments or final dot. Other letters must match exactly, so an international domain needs rules for both its Unicode and its `xn--` form.
+- A move to a domain keeps the local part as it's written. If two departments each have an `ann`, give one a rule of her own, or they become one mailbox.
+- The table is refused if it has different rules for one source, or moves a whole domain to one mailbox.
+- To, Cc and Bcc are merged together, and preferred in that order. Among equals the first stays. Any other header is merged only within itself.
+- The entry that stays keeps its own name and comments, and gets none from those that go.
+- A header that merging empties is dropped. An emptied group stays, as `Team:;`.
+- An address header with no changes is copied byte for byte, unless it has a blank line or one over 78 bytes. Any other is folded at 76, with one space between tokens. A longer word gets a line of its own, and one that can't fit in 998 bytes is refused.
+- A header keeps its own line ending, CRLF or LF. A last header that has none is given the first visible header's, or else CRLF.
+- These are accepted, though they're obsolete or irregular: source routes (never rewritten), empty entries, `;` between addresses, a group with no `;`, entries with no domain such as `root` (never moved or merged), an unquoted `@` in a name before `<…>`, and punctuation in an encoded word. An unquoted comma in a name ends the entry, so `Lee, Ann <a@x>` is two.
+- A line that isn't a header, including an mbox `From ` line, and a carriage return with no line feed, refuse the message. So does an address that isn't UTF-8 or has a control character. Names and comments may be in any character set.
+- In the list of changes, names are decoded from UTF-8, ASCII, Latin-1 and Windows-1252, and other encoded words stay as written. Bad bytes and control characters become U+FFFD there.
