@@ -2,6 +2,7 @@
 // parses: it knows who is in a message, because it wrote the message.
 
 import ../readdress { rewrite }
+import ../src/headers { Field }
 import ../src/moves { Table }
 
 const rules = "keep dee@sales\nmove sales new\nmove al@sales ann@new\nmove ann@old new"
@@ -29,24 +30,51 @@ table Dress | prefix: Str                        | suffix: Str {
 }
 
 // To comes before Cc, and Cc before Bcc, in the order of who is kept.
-table Kind | title: Str {
-  to       | "To"
-  cc       | "Cc"
-  bcc      | "Bcc"
-  reply_to | "Reply-To"
+table Kind                    | title: Str {
+  to                          | "To"
+  cc                          | "Cc"
+  bcc                         | "Bcc"
+  from                        | "From"
+  sender                      | "Sender"
+  reply_to                    | "Reply-To"
+  resent_to                   | "Resent-To"
+  resent_cc                   | "Resent-Cc"
+  resent_bcc                  | "Resent-Bcc"
+  resent_from                 | "Resent-From"
+  resent_sender               | "Resent-Sender"
+  resent_reply_to             | "Resent-Reply-To"
+  mail_followup_to            | "Mail-Followup-To"
+  mail_reply_to               | "Mail-Reply-To"
+  disposition_notification_to | "Disposition-Notification-To"
 }
+
+fn Kind.is_blind(self) -> Bool { @title.ends_with("Bcc") }
+
+fn Kind.is_merged_with_others(self) -> Bool { self is :to | :cc | :bcc }
+
+// Most of the rules are about To, Cc and Bcc, so they're drawn most often.
+type KindChoice = to | cc | bcc | other(Kind)
 
 data Member { person: Person, dress: Dress }
 type Members = List<Member> where 1 <= it.size <= 5
-data Line { kind: Kind, is_group: Bool, members: Members }
+data Line { choice: KindChoice, is_group: Bool, members: Members }
 type Lines = List<Line> where it.size <= 6
+
+fn Line.kind(self) -> Kind {
+  match @choice {
+    :to => :to
+    :cc => :cc
+    :bcc => :bcc
+    :other(kind) => kind
+  }
+}
 
 fn Member.written(self, address: Str) -> Text { "{@dress.prefix}{address}{@dress.suffix}" }
 
 fn Line.written(self, members: [Text]) -> Text {
   list = members.map(member => " {member}").join(",")
-  if @is_group { return "{@kind.title}: \"bo@sales\":{list};\r\n" }
-  if members.is_empty() { "" } else { "{@kind.title}:{list}\r\n" }
+  if @is_group { return "{@kind().title}: \"bo@sales\":{list};\r\n" }
+  if members.is_empty() { "" } else { "{@kind().title}:{list}\r\n" }
 }
 
 fn message(lines: [Line]) -> Text {
@@ -60,11 +88,12 @@ data Seat { kind: Kind, line: Int, place: Int, person: Person }
 fn kept_seat(lines: [Line], seat: Seat) -> Seat {
   var rivals = List<Seat>()
   for at, line in lines {
-    if at != seat.line and (line.kind is :reply_to or seat.kind is :reply_to) { continue }
-    if line.kind is :bcc and seat.kind is not :bcc { continue }
+    are_merged = line.kind().is_merged_with_others() and seat.kind.is_merged_with_others()
+    if at != seat.line and not are_merged { continue }
+    if line.kind() is :bcc and seat.kind is not :bcc { continue }
     for place, member in line.members {
       if member.person.after.equals_no_case_ascii(seat.person.after) {
-        rivals.push(Seat { kind: line.kind, line: at, place, person: member.person })
+        rivals.push(Seat { kind: line.kind(), line: at, place, person: member.person })
       }
     }
   }
@@ -77,14 +106,14 @@ fn kept_seat(lines: [Line], seat: Seat) -> Seat {
 fn expected(lines: [Line], is_blind: Bool) -> (Text, List<Text>) {
   var headers = "", changes = List<Text>()
   for at, line in lines {
-    if (line.kind is :bcc) != is_blind { continue }
+    if line.kind().is_blind() != is_blind { continue }
 
     var members = List<Text>()
     for place, member in line.members {
       person = member.person
-      seat = Seat { kind: line.kind, line: at, place, person }
+      seat = Seat { kind: line.kind(), line: at, place, person }
       kept = kept_seat(lines, seat)
-      change = "{line.kind.title} {person.before} {person.after}"
+      change = "{line.kind().title} {person.before} {person.after}"
       if kept == seat {
         members.push(member.written(person.after))
         if person.before != person.after { changes.push("{change} stays") }
@@ -99,7 +128,7 @@ fn expected(lines: [Line], is_blind: Bool) -> (Text, List<Text>) {
   (headers, changes)
 }
 
-test "the headers and the changes match the model's" (lines: Lines) {
+fn expect_as_modeled(lines: [Line]) {
   result = rewrite(Table.parse(rules), message(lines))
   for is_blind in [false, true] {
     part = if is_blind { result.blind } else { result.visible }
@@ -114,9 +143,31 @@ test "the headers and the changes match the model's" (lines: Lines) {
   }
 }
 
+test "the headers and the changes match the model's" (lines: Lines) { expect_as_modeled(lines) }
+
+fn plain_line(kind: Kind, people: [Person]) -> Line {
+  members = people.map(person => Member { person, dress: :bare })
+  Line { choice: :other(kind), is_group: false, members }
+}
+
+test "every pair of headers is merged or kept apart as in the model" {
+  for first in Kind.all {
+    for second in Kind.all {
+      expect_as_modeled([
+        plain_line(first, [:ann_old, :bo_new]),
+        plain_line(second, [:ann_new, :bo_in_sales, :ann_renamed]),
+      ])
+    }
+  }
+}
+
+test "the model has every address header" {
+  expect Kind.all.map(kind => kind.title).sorted() == Field.all.map(field => field.title).sorted()
+}
+
 test "what's visible is the same as with no Bcc at all" (lines: Lines) {
   moves = Table.parse(rules)
-  without = message(lines.filter(line => line.kind is not :bcc))
+  without = message(lines.filter(line => not line.kind().is_blind()))
   expect rewrite(moves, message(lines)).visible == rewrite(moves, without).visible
 }
 
