@@ -55,9 +55,14 @@ fn Kind.is_merged_with_others(self) -> Bool { self is :to | :cc | :bcc }
 // Most of the rules are about To, Cc and Bcc, so they're drawn most often.
 type KindChoice = to | cc | bcc | other(Kind)
 
+table Ending | text: Str {
+  crlf       | "\r\n"
+  lf         | "\n"
+}
+
 data Member { person: Person, dress: Dress }
 type Members = List<Member> where 1 <= it.size <= 5
-data Line { choice: KindChoice, is_group: Bool, members: Members }
+data Line { choice: KindChoice, is_group: Bool, members: Members, ending: Ending = :crlf }
 type Lines = List<Line> where it.size <= 6
 
 fn Line.kind(self) -> Kind {
@@ -73,8 +78,8 @@ fn Member.written(self, address: Str) -> Text { "{@dress.prefix}{address}{@dress
 
 fn Line.written(self, members: [Text]) -> Text {
   list = members.map(member => " {member}").join(",")
-  if @is_group { return "{@kind().title}: \"bo@sales\":{list};\r\n" }
-  if members.is_empty() { "" } else { "{@kind().title}:{list}\r\n" }
+  if @is_group { return "{@kind().title}: \"bo@sales\":{list};{@ending.text}" }
+  if members.is_empty() { "" } else { "{@kind().title}:{list}{@ending.text}" }
 }
 
 fn message(lines: [Line]) -> Text {
@@ -138,7 +143,7 @@ fn expect_as_modeled(lines: [Line]) {
       "{change.field.title} {change.old_address} {change.new_address} {keeper}"
     })
 
-    expect (headers.replace("\r\n ", " "), changes) == expected(lines, is_blind)
+    expect (headers.replace("\r\n ", " ").replace("\n ", " "), changes) == expected(lines, is_blind)
     expect headers.lines().all(line => line.size <= 78 and not line.is_blank())
   }
 }
@@ -165,10 +170,31 @@ test "the model has every address header" {
   expect Kind.all.map(kind => kind.title).sorted() == Field.all.map(field => field.title).sorted()
 }
 
+// A last header with no line ending has to borrow one, which mustn't be a blind header's.
 test "what's visible is the same as with no Bcc at all" (lines: Lines) {
   moves = Table.parse(rules)
   without = message(lines.filter(line => not line.kind().is_blind()))
-  expect rewrite(moves, message(lines)).visible == rewrite(moves, without).visible
+  for last in ["", "To: bo@sales", "Subject: hi"] {
+    expect rewrite(moves, message(lines) + last).visible == rewrite(moves, without + last).visible
+  }
+}
+
+test "no blind header shows, wherever it stands and however the lines end" {
+  moves = Table.parse(rules)
+  blind = Line {
+    ..plain_line(each(Kind.bcc, :resent_bcc), [:ann_old, :bo_new]),
+    ending: each(Ending.all),
+  }
+
+  ending = each(Ending.all)
+  for kind in Kind.all.filter(kind => not kind.is_blind()) {
+    shown = Line { ..plain_line(kind, [:ann_new, :ann_new, :bo_in_sales]), ending }
+    last = "{kind.title}: ann@new"
+    without = rewrite(moves, message([shown]) + last).visible
+    expect rewrite(moves, message([blind, shown]) + last).visible == without
+    expect rewrite(moves, message([shown, blind]) + last).visible == without
+    expect rewrite(moves, message([blind]) + last).visible == rewrite(moves, last).visible
+  }
 }
 
 const scraps: List<Text> = [
