@@ -60,7 +60,16 @@ table Ending | text: Str {
   lf         | "\n"
 }
 
-data Member { person: Person, dress: Dress }
+// An entry that isn't a mailbox, and so is never moved or merged.
+table Bystander | text: Str {
+  local_name    | "root"
+  null_address  | "<>"
+  quoted_name   | `"ann@old"`
+  comment       | "(ann@old)"
+}
+
+// A member's bystander is the next entry of its list.
+data Member { person: Person, dress: Dress, bystander: Bystander? = none }
 type Members = List<Member> where 1 <= it.size <= 5
 data Line { choice: KindChoice, is_group: Bool, members: Members, ending: Ending = :crlf }
 type Lines = List<Line> where it.size <= 6
@@ -79,13 +88,24 @@ fn Member.written(self, address: Str) -> Text { "{@dress.prefix}{address}{@dress
 fn Line.written(self, members: [Text]) -> Text {
   list = members.map(member => " {member}").join(",")
   if @is_group { return "{@kind().title}: \"bo@sales\":{list};{@ending.text}" }
-  if members.is_empty() { "" } else { "{@kind().title}:{list}{@ending.text}" }
+
+  is_emptied = members.all(member => member == Bystander.comment.text)
+  if is_emptied { "" } else { "{@kind().title}:{list}{@ending.text}" }
 }
 
 fn message(lines: [Line]) -> Text {
-  lines
-    .map(line => line.written(line.members.map(member => member.written(member.person.before))))
-    .join("")
+  var headers = ""
+  for line in lines {
+    var members = List<Text>()
+    for member in line.members {
+      members.push(member.written(member.person.before))
+      if member.bystander is some(bystander) { members.push(bystander.text) }
+    }
+
+    headers.add(line.written(members))
+  }
+
+  headers
 }
 
 data Seat { kind: Kind, line: Int, place: Int, person: Person }
@@ -125,6 +145,8 @@ fn expected(lines: [Line], is_blind: Bool) -> (Text, List<Text>) {
       } else {
         changes.push("{change} {kept.kind.title}")
       }
+
+      if member.bystander is some(bystander) { members.push(bystander.text) }
     }
 
     headers.add(line.written(members))
@@ -164,6 +186,14 @@ test "every pair of headers is merged or kept apart as in the model" {
       ])
     }
   }
+}
+
+test "a header that has only a bystander left is kept, unless that's a comment" {
+  member = Member { person: :ann_new, dress: :bare, bystander: each(Bystander.all) }
+  expect_as_modeled([
+    plain_line(:to, [:ann_old]),
+    Line { choice: each(:to, :cc, :bcc), is_group: each(false, true), members: [member] },
+  ])
 }
 
 test "the model has every address header" {
