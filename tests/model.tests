@@ -3,21 +3,78 @@
 
 import ../readdress { rewrite }
 import ../src/headers { Field }
-import ../src/moves { Table }
-
-const rules = "keep dee@sales\nmove sales new\nmove al@sales ann@new\nmove ann@old new"
+import ../src/moves { BadRule, RuleFault, Table }
 
 // There are few people, so that they often meet.
-table Person   | before: Str | after: Str {
-  ann_old      | "ann@old"   | "ann@new"
-  ann_in_sales | "ANN@Sales" | "ANN@new"
-  ann_renamed  | "al@sales"  | "ann@new"
-  ann_new      | "ann@NEW"   | "ann@NEW"
-  bo_in_sales  | "bo@sales"  | "bo@new"
-  bo_new       | "bo@new"    | "bo@new"
-  bo_old       | "bo@old"    | "bo@old"
-  dee_kept     | "dee@sales" | "dee@sales"
-  dee_new      | "dee@new"   | "dee@new"
+table Person   | address: Str {
+  ann_old      | "ann@old"
+  ann_in_sales | "ANN@Sales"
+  al_in_sales  | "al@sales"
+  ann_new      | "ann@NEW"
+  bo_in_sales  | "bo@sales"
+  bo_new       | "bo@new"
+  bo_old       | "bo@old"
+  dee_in_sales | "dee@sales"
+  dee_new      | "dee@new"
+}
+
+// What a rule can name.
+table Place       | text: Str {
+  old_domain      | "old"
+  sales_domain    | "sales"
+  new_domain      | "new"
+  new_in_capitals | "NEW"
+  ann_old         | "Ann@old"
+  ann_new         | "ann@new"
+  al_in_sales     | "al@sales"
+  bo_new          | "bo@new"
+  dee_in_sales    | "dee@sales"
+}
+
+// A rule with no target keeps its source.
+data Rule { source: Place, target: Place? }
+type Rules = List<Rule> where it.size <= 6
+
+const usual_rules: List<Rule> = [
+  Rule { source: :dee_in_sales, target: none },
+  Rule { source: :sales_domain, target: :new_domain },
+  Rule { source: :al_in_sales, target: :ann_new },
+  Rule { source: :ann_old, target: :new_domain },
+]
+
+fn Rule.line(self) -> Text {
+  if @target is some(target) { "move {@source.text} {target.text}" } else { "keep {@source.text}" }
+}
+
+fn table_of(rules: [Rule]) -> Table { Table.parse(rules.map(rule => rule.line()).join("\n")) }
+
+// Why a table can't have this rule after those, if it can't.
+fn Rule.fault(self, earlier: [Rule]) -> RuleFault? {
+  if not @source.text.has('@') and @target is some(target) and target.text.has('@') {
+    return :domain_to_mailbox
+  }
+
+  rivals = earlier.filter(rule => rule.source.text.equals_no_case_ascii(@source.text))
+  if rivals.any(rival => rival.target != @target) { :conflict } else { none }
+}
+
+// Few drawn tables are acceptable as they are, so this leaves out the rules that are at fault.
+fn acceptable(rules: [Rule]) -> List<Rule> {
+  var kept = List<Rule>()
+  for rule in rules {
+    if rule.fault(kept) is none { kept.push(rule) }
+  }
+
+  kept
+}
+
+fn Person.after(self, rules: [Rule]) -> Text {
+  (local, domain) = @address.cut('@')
+  own_rule = rules.first_where(rule => rule.source.text.equals_no_case_ascii(@address))
+  domain_rule = rules.first_where(rule => rule.source.text.equals_no_case_ascii(domain else ""))
+  target = (own_rule else domain_rule)?.target else return @address
+  moved = if target.text.has('@') { "{target.text}" } else { "{local}@{target.text}" }
+  if moved.equals_no_case_ascii(@address) { @address } else { moved }
 }
 
 // What's written around an address.
@@ -98,7 +155,7 @@ fn message(lines: [Line]) -> Text {
   for line in lines {
     var members = List<Text>()
     for member in line.members {
-      members.push(member.written(member.person.before))
+      members.push(member.written(member.person.address))
       if member.bystander is some(bystander) { members.push(bystander.text) }
     }
 
@@ -110,25 +167,25 @@ fn message(lines: [Line]) -> Text {
 
 data Seat { kind: Kind, line: Int, place: Int, person: Person }
 
-fn kept_seat(lines: [Line], seat: Seat) -> Seat {
+fn kept_seat(rules: [Rule], lines: [Line], seat: Seat) -> Seat {
   var rivals = List<Seat>()
   for at, line in lines {
     are_merged = line.kind().is_merged_with_others() and seat.kind.is_merged_with_others()
     if at != seat.line and not are_merged { continue }
     if line.kind() is :bcc and seat.kind is not :bcc { continue }
     for place, member in line.members {
-      if member.person.after.equals_no_case_ascii(seat.person.after) {
+      if member.person.after(rules).equals_no_case_ascii(seat.person.after(rules)) {
         rivals.push(Seat { kind: line.kind(), line: at, place, person: member.person })
       }
     }
   }
 
-  if rivals.all(rival => rival.person.before == rival.person.after) { return seat }
+  if rivals.all(rival => rival.person.address == rival.person.after(rules)) { return seat }
   rivals.sorted_by(rival => Int(rival.kind))[0]
 }
 
 // Returns the unfolded headers of one part, and its changes.
-fn expected(lines: [Line], is_blind: Bool) -> (Text, List<Text>) {
+fn expected(rules: [Rule], lines: [Line], is_blind: Bool) -> (Text, List<Text>) {
   var headers = "", changes = List<Text>()
   for at, line in lines {
     if line.kind().is_blind() != is_blind { continue }
@@ -137,11 +194,11 @@ fn expected(lines: [Line], is_blind: Bool) -> (Text, List<Text>) {
     for place, member in line.members {
       person = member.person
       seat = Seat { kind: line.kind(), line: at, place, person }
-      kept = kept_seat(lines, seat)
-      change = "{line.kind().title} {person.before} {person.after}"
+      kept = kept_seat(rules, lines, seat)
+      change = "{line.kind().title} {person.address} {person.after(rules)}"
       if kept == seat {
-        members.push(member.written(person.after))
-        if person.before != person.after { changes.push("{change} stays") }
+        members.push(member.written(person.after(rules)))
+        if person.address != person.after(rules) { changes.push("{change} stays") }
       } else {
         changes.push("{change} {kept.kind.title}")
       }
@@ -155,8 +212,8 @@ fn expected(lines: [Line], is_blind: Bool) -> (Text, List<Text>) {
   (headers, changes)
 }
 
-fn expect_as_modeled(lines: [Line]) {
-  result = rewrite(Table.parse(rules), message(lines))
+fn expect_as_modeled(lines: [Line], rules: [Rule] = usual_rules) {
+  result = rewrite(table_of(rules), message(lines))
   for is_blind in [false, true] {
     part = if is_blind { result.blind } else { result.visible }
     headers = part.headers.utf8_lossy()
@@ -165,12 +222,29 @@ fn expect_as_modeled(lines: [Line]) {
       "{change.field.title} {change.old_address} {change.new_address} {keeper}"
     })
 
-    expect (headers.replace("\r\n ", " ").replace("\n ", " "), changes) == expected(lines, is_blind)
+    expect (headers.replace("\r\n ", " ").replace("\n ", " "), changes)
+      == expected(rules, lines, is_blind)
     expect headers.lines().all(line => line.size <= 78 and not line.is_blank())
   }
 }
 
 test "the headers and the changes match the model's" (lines: Lines) { expect_as_modeled(lines) }
+
+test "they match for any table, in either order" (drawn: Rules, lines: Lines) {
+  rules = acceptable(drawn)
+  expect_as_modeled(lines, rules)
+  expect_as_modeled(lines, rules.reversed())
+}
+
+test "a table is refused at its first rule that's at fault, and otherwise accepted" (rules: Rules) {
+  for at, rule in rules {
+    fault = rule.fault(rules[..at]) else continue
+    expect table_of(rules) fails bad and bad == BadRule { line: at + 1, fault }
+    return
+  }
+
+  expect table_of(rules) succeeds
+}
 
 fn plain_line(kind: Kind, people: [Person]) -> Line {
   members = people.map(person => Member { person, dress: :bare })
@@ -182,7 +256,7 @@ test "every pair of headers is merged or kept apart as in the model" {
     for second in Kind.all {
       expect_as_modeled([
         plain_line(first, [:ann_old, :bo_new]),
-        plain_line(second, [:ann_new, :bo_in_sales, :ann_renamed]),
+        plain_line(second, [:ann_new, :bo_in_sales, :al_in_sales]),
       ])
     }
   }
@@ -202,7 +276,7 @@ test "the model has every address header" {
 
 // A last header with no line ending has to borrow one, which mustn't be a blind header's.
 test "what's visible is the same as with no Bcc at all" (lines: Lines) {
-  moves = Table.parse(rules)
+  moves = table_of(usual_rules)
   without = message(lines.filter(line => not line.kind().is_blind()))
   for last in ["", "To: bo@sales", "Subject: hi"] {
     expect rewrite(moves, message(lines) + last).visible == rewrite(moves, without + last).visible
@@ -210,7 +284,7 @@ test "what's visible is the same as with no Bcc at all" (lines: Lines) {
 }
 
 test "no blind header shows, wherever it stands and however the lines end" {
-  moves = Table.parse(rules)
+  moves = table_of(usual_rules)
   blind = Line {
     ..plain_line(each(Kind.bcc, :resent_bcc), [:ann_old, :bo_new]),
     ending: each(Ending.all),
@@ -259,7 +333,7 @@ type Scrap = Int where 0 <= it < 25
 type Scraps = List<Scrap> where it.size <= 8
 
 test "whatever odd header is accepted, its rewrite is final" (picks: Scraps) {
-  moves = Table.parse(rules)
+  moves = table_of(usual_rules)
   value = picks.map(pick => scraps[pick]).join("")
   once = rewrite(moves, "To: ann@old, {value}\n") catch _ { return }
   twice = rewrite(moves, once.visible.headers)
