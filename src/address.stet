@@ -25,7 +25,7 @@ pub fn Address.parse(local: [Token], domain: [Token]) -> Address fails HeaderFau
 pub fn parse_domain(tokens: [Token]) -> Text fails HeaderFault {
   words = tokens.filter(token => not token.is_filler())
   if words is [word] and word.kind is :literal {
-    return word.text.filter(byte => not byte.is_space()).into_text() else fail :bad_address
+    return printable_text(word.text.filter(byte => not byte.is_space()))
   }
 
   if words.any(word => word.kind is not :atom) { fail :bad_address }
@@ -46,9 +46,12 @@ fn join_dotted(tokens: [Token]) -> Text fails HeaderFault {
     needs_dot = not token.text.ends_with(".")
   }
 
-  text = joined.into_text() else fail :bad_address
+  printable_text(joined)
+}
 
-  // Addresses go in the list of changes, and from there to the relay's log.
+// Addresses go in the list of changes, and from there to the relay's log.
+fn printable_text(take bytes: List<u8>) -> Text fails HeaderFault {
+  text = bytes.into_text() else fail :bad_address
   if text.is_empty() or text.has_controls() { fail :bad_address }
   text
 }

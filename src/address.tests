@@ -31,3 +31,7 @@ test "a malformed domain is refused" {
     each("", ".", ".x", "x..y", "x y", `"x"`, "x@y", "[1].x"),
   ) fails :bad_address
 }
+
+test "a domain in brackets can't have a control character either" {
+  expect address("ann", each("[1\u{1b}]", "[\u{0}]", "[\u{85}]")) fails :bad_address
+}
