@@ -9,6 +9,9 @@ type Rule = keep | to_domain(Text) | to_mailbox(Address)
 // What one word of a rule names.
 type Place = domain(Text) | mailbox(Address)
 
+// What a rule is looked up by.
+type Source = domain(Text) | mailbox(MailboxKey)
+
 // A table of moves and exceptions. It never changes, so any number of threads may use it at once.
 pub type Table { mailboxes: Map<MailboxKey, Rule> = Map(), domains: Map<Text, Rule> = Map() }
 
@@ -28,23 +31,49 @@ export fn BadRule.message(self) -> Text { "line {@line}: {@fault.message}" }
 // Reads a table that has "move SOURCE TARGET" or "keep SOURCE" on each line, where a source or a
 // target is an address or a domain. Blank lines, and lines that begin with "#", are skipped.
 export fn Table.parse(text: [u8]) -> Table fails BadRule {
+  // The table has each line's rule, and no others.
+  claim if succeeds { result.is_made_of(text.parts('\n')) }
+  claim succeeds == are_acceptable(text.parts('\n'))
+
   var moves = Table {}
-  for index, line in text.split('\n').list() {
-    rule = line.trim()
-    if rule.is_empty() or rule.starts_with("#") { continue }
-    moves.add_line(rule) catch fault { fail BadRule { line: index + 1, fault } }
+  lines = text.split('\n').list()
+  for index, line in lines {
+    invariant moves.is_made_of(lines[..index]) and are_acceptable(lines[..index])
+
+    {
+      if parse_line(line) is some((source, rule)) { moves.add(source, rule) }
+    } catch fault {
+      fail BadRule { line: index + 1, fault }
+    }
   }
 
   moves
 }
 
-fn Table.add_line(edit self, line: [u8]) fails RuleFault {
-  (source, rule) = parse_rule(line) catch HeaderFault(_) { fail RuleFault.bad_name }
-  is_consistent = match source {
-    :mailbox(address) => @mailboxes.get_or_insert(address.key(), rule) == rule
+// Returns none for a blank line or a comment.
+fn parse_line(line: [u8]) -> (Source, Rule)? fails RuleFault {
+  words = line.trim()
+  if words.is_empty() or words.starts_with("#") { return none }
+
+  (place, rule) = parse_rule(words) catch HeaderFault(_) { fail RuleFault.bad_name }
+  match place {
+    :mailbox(address) => (:mailbox(address.key()), rule)
     // That would merge everyone in the domain into one recipient.
     :domain(_) if rule is :to_mailbox(_) => fail :domain_to_mailbox
-    :domain(domain) => @domains.get_or_insert(domain_key(domain), rule) == rule
+    :domain(domain) => (:domain(domain_key(domain)), rule)
+  }
+}
+
+fn Table.add(edit self, source: Source, rule: Rule) fails RuleFault {
+  claim succeeds == ((old self).rule_for(source) is none or (old self).rule_for(source) == rule)
+  claim if succeeds { @rule_for(source) == rule }
+  claim every other: Source {
+    other == source or @rule_for(other) == (old self).rule_for(other)
+  }
+
+  is_consistent = match source {
+    :mailbox(key) => @mailboxes.get_or_insert(key, rule) == rule
+    :domain(key) => @domains.get_or_insert(key, rule) == rule
   }
 
   if not is_consistent { fail :conflict }
@@ -93,8 +122,8 @@ pub fn Table.new_address(self, address: Address) -> Address {
 
 // Only one rule is ever applied.
 fn Table.destination(self, address: Address) -> Address {
-  spec own_rule = @mailboxes.get(address.key())
-  spec domain_rule = @domains.get(address.key().domain)
+  spec own_rule = @rule_for(:mailbox(address.key()))
+  spec domain_rule = @rule_for(:domain(address.key().domain))
 
   // **A mailbox's own rule wins.**
   claim if own_rule is some(rule) {
@@ -121,5 +150,48 @@ fn Rule.apply(self, address: Address) -> Address {
     :keep => address
     :to_domain(domain) => Address { local: address.local, domain }
     :to_mailbox(target) => target
+  }
+}
+
+spec fn Table.rule_for(self, source: Source) -> Rule? {
+  match source {
+    :mailbox(key) => @mailboxes.get(key)
+    :domain(key) => @domains.get(key)
+  }
+}
+
+// The rule that a line gives for a source, if it gives one.
+spec fn rule_in(line: [u8], source: Source) -> Rule? {
+  if parse_line(line) returns some((named, rule)) and named == source { rule } else { none }
+}
+
+spec fn Table.is_made_of(self, lines: [[u8]]) -> Bool {
+  every source: Source {
+    (every line in lines {
+      rule_in(line, source) is none or rule_in(line, source) == @rule_for(source)
+    }) and (@rule_for(source) is none or any line in lines { rule_in(line, source) is not none })
+  }
+}
+
+// Whether each line can be read, and no two give a source different rules.
+spec fn are_acceptable(lines: [[u8]]) -> Bool {
+  (every line in lines { parse_line(line) returns _ }) and every one in lines {
+    every other in lines {
+      every source: Source {
+        rule_in(one, source) is none
+          or rule_in(other, source) is none
+          or rule_in(one, source) == rule_in(other, source)
+      }
+    }
+  }
+}
+
+// **The order of a table's lines makes no difference,** and nor does repeating one.
+pub proof fn order_makes_no_difference(text: [u8], reordered: [u8], address: Address) {
+  require every line in text.parts('\n') { reordered.parts('\n').has(line) }
+  require every line in reordered.parts('\n') { text.parts('\n').has(line) }
+
+  claim if Table.parse(text) returns moves {
+    Table.parse(reordered).new_address(address) == moves.new_address(address)
   }
 }
