@@ -26,8 +26,18 @@ const white_space = ascii_set(" \t\r\n")
 const atom_punctuation = ascii_set(".!#$%&'*+-/=?^_`\{|}~")
 
 pub fn tokenize(value: [u8]) -> List<Token> fails HeaderFault {
+  claim if succeeds { text_of(result) == value }
+
+  // **A comment or a quoted string is one token,** so nothing in it can be read as an address.
+  claim if succeeds {
+    every token in result { is_whole(token.kind, token.text) }
+  }
+
   var tokens = List<Token>(), rest = value
   while not rest.is_empty() {
+    invariant text_of(tokens) + rest == value
+    invariant every token in tokens { is_whole(token.kind, token.text) }
+
     (kind, size) = first_token(rest)
     tokens.push(Token { kind, text: rest[..size] })
     rest = rest[size..]
@@ -38,7 +48,9 @@ pub fn tokenize(value: [u8]) -> List<Token> fails HeaderFault {
 
 fn first_token(text: [u8]) -> (Kind, Size) fails HeaderFault {
   require not text.is_empty()
-  claim if succeeds { 1 <= result.1 <= text.size }
+  claim if succeeds {
+    1 <= result.1 <= text.size and is_whole(result.0, text[..result.1])
+  }
 
   match text[0] {
     ' ' | '\t' | '\r' | '\n' => (:space, text.skip(1, white_space))
@@ -66,10 +78,14 @@ pub fn is_atom_byte(byte: u8) -> Bool {
 
 // This counts the depth and doesn't recurse, so no sender can use up the relay's stack.
 fn comment_size(text: [u8]) -> Size? {
-  claim if result is some(size) { 1 <= size <= text.size }
+  require text is ['(', ..]
+  claim if result is some(size) { 1 <= size <= text.size and is_comment(text[..size]) }
 
   var depth = 0, is_escaped = false
   for at, byte in text {
+    invariant depth == open_comments(text[..at]) and is_escaped == escapes_next(text[..at])
+    invariant every size in 1..=at { open_comments(text[..size]) > 0 }
+
     if not is_escaped {
       if byte == '(' { depth += 1 }
       if byte == ')' { depth -= 1 }
@@ -83,10 +99,16 @@ fn comment_size(text: [u8]) -> Size? {
 }
 
 fn size_through(text: [u8], closer: u8) -> Size? {
-  claim if result is some(size) { 2 <= size <= text.size }
+  require text is ['"' | '[', ..] and closer != '\\'
+  claim if result is some(size) {
+    2 <= size <= text.size and ends_at_first(text[..size], closer)
+  }
 
   var at = 1
   while at < text.size {
+    invariant at >= 1 and (at > text.size or not escapes_next(text[..at]))
+    invariant every done in 1..min(at, text.size) { not is_unescaped(text, done, closer) }
+
     if text[at] == closer { return at + 1 }
     at += if text[at] == '\\' { 2 } else { 1 }
   }
@@ -143,4 +165,66 @@ pub fn spell(tokens: [Token]) -> List<u8> {
   }
 
   line
+}
+
+pub spec fn text_of(tokens: [Token]) -> [u8] { tokens.flat_map(token => token.text) }
+
+// Whether this text is all of one token of that kind. An atom has no quote or parenthesis, so no
+// quoted string or comment starts inside one. Where an encoded word ends is only tested.
+pub spec fn is_whole(kind: Kind, text: [u8]) -> Bool {
+  match kind {
+    :space => text.size > 0 and every byte in text { byte is ' ' | '\t' | '\r' | '\n' }
+    :comment => is_comment(text)
+    :quoted => text is ['"', ..] and ends_at_first(text, '"')
+    :literal => text is ['[', ..] and ends_at_first(text, ']')
+    :atom => text.size > 0 and every byte in text { not is_special(byte) }
+    :loose_word => text.size > 0 and not is_special(text[0])
+    :at_sign => text == "@"
+    :comma => text == ","
+    :colon => text == ":"
+    :semicolon => text == ";"
+    :open_angle => text == "<"
+    :close_angle => text == ">"
+  }
+}
+
+spec fn is_special(byte: u8) -> Bool {
+  byte is 0..=' ' | '(' | ')' | '<' | '>' | '[' | ']' | ':' | ';' | '@' | '\\' | ',' | '"'
+}
+
+// A comment goes on until every comment that's nested in it has been closed.
+spec fn is_comment(text: [u8]) -> Bool {
+  text is ['(', ..]
+    and open_comments(text) == 0
+    and every size in 1..text.size { open_comments(text[..size]) > 0 }
+}
+
+spec fn open_comments(text: [u8]) -> Int {
+  if text.is_empty() { return 0 }
+
+  last = text.size - 1
+  change = if is_unescaped(text, last, '(') {
+    1
+  } else if is_unescaped(text, last, ')') {
+    -1
+  } else {
+    0
+  }
+
+  open_comments(text[..last]) + change
+}
+
+// Whether the text ends at the first `closer` after its first byte that isn't escaped.
+spec fn ends_at_first(text: [u8], closer: u8) -> Bool {
+  text.size >= 2
+    and every at in 1..text.size { is_unescaped(text, at, closer) == (at == text.size - 1) }
+}
+
+spec fn is_unescaped(text: [u8], at: Int, byte: u8) -> Bool {
+  0 <= at < text.size and text[at] == byte and not escapes_next(text[..at])
+}
+
+// Whether the text ends with a backslash that isn't itself escaped.
+spec fn escapes_next(text: [u8]) -> Bool {
+  text.last() == '\\' and not escapes_next(text[..text.size - 1])
 }
