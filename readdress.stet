@@ -9,7 +9,7 @@ import ./src/folding { fold, is_well_folded }
 import ./src/headers { BadHeader, Field, Header, split_headers }
 import ./src/merging { Identity, Listing, Role, choose_keepers }
 import ./src/moves { Table }
-import ./src/tokens { Token, tokenize }
+import ./src/tokens { Token, is_whole, tokenize }
 
 // What happened to one mailbox in one header: it moved, or was merged, or both.
 pub data Change {
@@ -66,6 +66,8 @@ fn tokens_of(header: Header) -> List<Token> fails BadHeader {
 data Draft { header: Header, entries: List<Entry> }
 
 fn Draft.parse(header: Header, tokens: [Token]) -> Draft fails BadHeader {
+  proved require every token in tokens { is_whole(token.kind, token.text) }
+
   entries = parse_entries(tokens) catch fault { fail BadHeader { line: header.line, fault } }
   Draft { header, entries }
 }

@@ -5,7 +5,7 @@ import ./address { Address }
 import ./encoded_words { decode_words }
 import ./faults { HeaderFault }
 import ./headers { Field }
-import ./tokens { Token, find_kind, spell }
+import ./tokens { Token, find_kind, is_whole, spell }
 
 // Groups can't nest, so a list is flat, with an entry for each end of a group.
 pub type Entry =
@@ -29,11 +29,25 @@ pub type Mailbox {
 
 // Outside a group, a ";" is read as a comma, which is what people who type one mean.
 pub fn parse_entries(tokens: [Token]) -> List<Entry> fails HeaderFault {
+  proved require every token in tokens { is_whole(token.kind, token.text) }
+
+  // Every word and comment is in just one entry, and they're still in order.
+  claim if succeeds { wording(tokens_of(result)) == wording(tokens) }
+  claim if succeeds {
+    every entry in result { entry.is_as_read() }
+  }
+
   var entries = List<Entry>(), rest = tokens, is_in_group = false
   while not rest.is_empty() {
+    invariant every token in rest { is_whole(token.kind, token.text) }
+    invariant wording(tokens_of(entries)) + wording(rest) == wording(tokens)
+    invariant every entry in entries { entry.is_as_read() }
+
     piece = rest[..piece_size(rest)]
     separator = rest.get(piece.size)?.kind
+    prove wording(rest) == wording(piece) + wording(rest[min(piece.size + 1, rest.size)..])
     rest = rest[min(piece.size + 1, rest.size)..]
+    spec read_before = wording(tokens_of(entries))
 
     if separator is some(:colon) {
       if is_in_group { fail :nested_group }
@@ -43,9 +57,11 @@ pub fn parse_entries(tokens: [Token]) -> List<Entry> fails HeaderFault {
       entries.push(parse_member(piece))
     }
 
+    prove wording(tokens_of(entries)) == read_before + wording(piece)
     if separator is some(:semicolon) and is_in_group {
       end = rest.find_where(token => not token.is_filler()) else rest.size
       entries.push(:group_end(rest[..end]))
+      prove wording(rest) == wording(rest[..end]) + wording(rest[end..])
       rest = rest[end..]
       is_in_group = false
     }
@@ -58,6 +74,7 @@ pub fn parse_entries(tokens: [Token]) -> List<Entry> fails HeaderFault {
 // Counts the tokens before the first separator that's outside angle brackets.
 fn piece_size(tokens: [Token]) -> Size {
   claim result <= tokens.size
+  claim result == tokens.size or tokens[result].kind is :comma | :colon | :semicolon
 
   var is_in_brackets = false
   for at, token in tokens {
@@ -69,6 +86,9 @@ fn piece_size(tokens: [Token]) -> Size {
 }
 
 fn parse_member(tokens: [Token]) -> Entry fails HeaderFault {
+  proved require every token in tokens { is_whole(token.kind, token.text) }
+  claim if succeeds { result.tokens() == tokens and result.is_as_read() }
+
   if tokens.all(token => token.is_filler()) { return :comments(tokens) }
 
   (start, end) = address_range(tokens)
@@ -92,6 +112,7 @@ fn parse_member(tokens: [Token]) -> Entry fails HeaderFault {
 // if it has an "@" that should have been quoted.
 fn address_range(tokens: [Token]) -> (Size, Size) fails HeaderFault {
   claim if succeeds { result.0 <= result.1 <= tokens.size }
+  claim if succeeds and has_angle(tokens) { has_angle(tokens[..result.0]) }
 
   match (find_kind(tokens, :open_angle), find_kind(tokens, :close_angle)) {
     (none, none) => (0, tokens.size)
@@ -192,4 +213,43 @@ fn reworded(tokens: [Token], text: [u8]) -> List<Token> {
   var replaced = copy tokens[..start]
   replaced.push(Token { kind: :atom, text })
   replaced + tokens[start..].filter(token => token.is_filler())
+}
+
+// The tokens that an entry was read from.
+pub spec fn Entry.tokens(self) -> [Token] {
+  match self {
+    :mailbox(mailbox) => mailbox.tokens()
+    :no_domain(tokens) | :comments(tokens) | :group_start(tokens) | :group_end(tokens) => tokens
+  }
+}
+
+spec fn Mailbox.tokens(self) -> [Token] {
+  @before + @local + [Token { kind: :at_sign, text: "@" }] + @domain + @after
+}
+
+spec fn tokens_of(entries: [Entry]) -> [Token] { entries.flat_map(entry => entry.tokens()) }
+
+// Leaves out the spaces and the separators.
+spec fn wording(tokens: [Token]) -> [Token] {
+  tokens.filter(token => token.kind is not :space | :comma | :colon | :semicolon)
+}
+
+// **A name is never taken for the address.** If a mailbox has a "<", everything up to the first is
+// in `before`, and the address is read from `local` and `domain` alone.
+pub spec fn Entry.is_as_read(self) -> Bool {
+  match self {
+    :mailbox(mailbox) => has_angle(mailbox.before) == has_angle(mailbox.tokens())
+      and Address.parse(mailbox.local, mailbox.domain) returns address
+      and mailbox.address == address
+      and mailbox.new_address == address
+      and mailbox.merged_into is none
+    :comments(tokens) | :group_end(tokens) => every token in tokens {
+      token.kind is :space | :comment
+    }
+    :no_domain(_) | :group_start(_) => true
+  }
+}
+
+spec fn has_angle(tokens: [Token]) -> Bool {
+  any token in tokens { token.kind is :open_angle }
 }
