@@ -5,7 +5,7 @@ import ./address { Address }
 import ./encoded_words { decode_words }
 import ./faults { HeaderFault }
 import ./headers { Field }
-import ./tokens { Token, find_kind, is_whole, spell }
+import ./tokens { Token, find_kind, is_whole, spell, spelling }
 
 // Groups can't nest, so a list is flat, with an entry for each end of a group.
 pub type Entry =
@@ -92,10 +92,10 @@ fn parse_member(tokens: [Token]) -> Entry fails HeaderFault {
   if tokens.all(token => token.is_filler()) { return :comments(tokens) }
 
   (start, end) = address_range(tokens)
-  spelling = tokens[start..end]
-  at = find_kind(spelling, :at_sign) else return :no_domain(tokens)
-  local = spelling[..at]
-  domain = spelling[at + 1..]
+  written = tokens[start..end]
+  at = find_kind(written, :at_sign) else return :no_domain(tokens)
+  local = written[..at]
+  domain = written[at + 1..]
   address = Address.parse(local, domain)
   :mailbox(Mailbox {
     address,
@@ -138,8 +138,8 @@ fn route_size(tokens: [Token]) -> Size {
 // Returns the name as a person would read it, with U+FFFD for anything that could forge a line in a
 // log. Encoded words are decoded even inside quotes, where some mailers put them.
 pub fn Mailbox.display_name(self) -> Text {
-  words = @name.split_where(token => token.is_filler()).filter(run => not run.is_empty())
-  name = decode_words(words.map(run => run.flat_map(token => token.content())).join(" "))
+  runs = @name.split_where(token => token.is_filler()).filter(run => not run.is_empty())
+  name = decode_words(runs.map(run => run.flat_map(token => token.content())).join(" "))
   Text.from_chars(name.replace("\t", " ")
     .char_list()
     .map(char => if char.is_unsafe_to_print() { '\u{fffd}' } else { char }))
@@ -193,9 +193,24 @@ fn Items.attach(edit self, punctuation: [u8]) {
   last.extend(punctuation)
 }
 
-// Writes the mailbox with its new address. A half that hasn't changed keeps its spelling.
+// Writes the mailbox with its new address.
 fn Mailbox.spelled(self) -> List<u8> {
-  new_local = @new_address.spelled_local()
+  claim result == spelling(@new_tokens(@new_address.spelled_local()))
+
+  spell(@new_tokens(@new_address.spelled_local()))
+}
+
+// A half of the address that hasn't changed keeps its spelling.
+fn Mailbox.new_tokens(self, new_local: Str) -> List<Token> {
+  spec is_same_local = @new_address.local == @address.local
+  spec is_same_domain = @new_address.domain == @address.domain
+  spec local_words = if is_same_local { words(@local) } else { [atom(new_local)] }
+  spec domain_words = if is_same_domain { words(@domain) } else { [atom(@new_address.domain)] }
+
+  // **Only the address changes.** The name is in `before`, and every comment is a filler.
+  claim @before.is_prefix_of(result) and fillers(result) == fillers(@tokens())
+  claim words(result) == words(@before) + local_words + [at_sign] + domain_words + words(@after)
+
   new_domain = @new_address.domain
   local = if @new_address.local == @address.local {
     copy @local
@@ -204,11 +219,17 @@ fn Mailbox.spelled(self) -> List<u8> {
   }
 
   domain = if new_domain == @address.domain { copy @domain } else { reworded(@domain, new_domain) }
-  spell(@before + local + [Token { kind: :at_sign, text: "@" }] + domain + @after)
+  prove words(local) == local_words and words(domain) == domain_words
+  prove words(@before + local + [at_sign]) == words(@before) + local_words + [at_sign]
+  @before + local + [at_sign] + domain + @after
 }
+
+const at_sign = Token { kind: :at_sign, text: "@" }
 
 // Puts `text` in place of all the words, and keeps any comments that are among them.
 fn reworded(tokens: [Token], text: [u8]) -> List<Token> {
+  claim fillers(result) == fillers(tokens) and words(result) == [atom(text)]
+
   start = tokens.find_where(token => not token.is_filler()) else panic("an address has words")
   var replaced = copy tokens[..start]
   replaced.push(Token { kind: :atom, text })
@@ -223,9 +244,7 @@ pub spec fn Entry.tokens(self) -> [Token] {
   }
 }
 
-spec fn Mailbox.tokens(self) -> [Token] {
-  @before + @local + [Token { kind: :at_sign, text: "@" }] + @domain + @after
-}
+spec fn Mailbox.tokens(self) -> [Token] { @before + @local + [at_sign] + @domain + @after }
 
 spec fn tokens_of(entries: [Entry]) -> [Token] { entries.flat_map(entry => entry.tokens()) }
 
@@ -253,3 +272,13 @@ pub spec fn Entry.is_as_read(self) -> Bool {
 spec fn has_angle(tokens: [Token]) -> Bool {
   any token in tokens { token.kind is :open_angle }
 }
+
+spec fn fillers(tokens: [Token]) -> [Token] {
+  tokens.filter(token => token.kind is :space | :comment)
+}
+
+spec fn words(tokens: [Token]) -> [Token] {
+  tokens.filter(token => token.kind is not :space | :comment)
+}
+
+spec fn atom(text: [u8]) -> Token { Token { kind: :atom, text } }

@@ -152,11 +152,19 @@ pub fn Token.content(self) -> List<u8> {
 
 // Writes tokens on one line, with no space at its ends and a single one for each gap.
 pub fn spell(tokens: [Token]) -> List<u8> {
+  claim result == spelling(tokens)
+
   var line = List<u8>(), has_gap = false
-  for token in tokens {
+  for at, token in tokens {
+    invariant line == spelling(tokens[..at])
+      and has_gap == (at > 0 and tokens[at - 1].kind is :space)
+
     if token.kind is not :space {
       if has_gap and not line.is_empty() { line.push(' ') }
-      for byte in token.text {
+      spec start = line
+      for done, byte in token.text {
+        invariant line == start + unfolded(token.text[..done])
+
         if byte is not '\r' | '\n' { line.push(byte) }
       }
     }
@@ -165,6 +173,25 @@ pub fn spell(tokens: [Token]) -> List<u8> {
   }
 
   line
+}
+
+// Each token that isn't a space is written just as it came, apart from its line breaks.
+pub spec fn spelling(tokens: [Token]) -> [u8] {
+  claim is_one_line(result)
+
+  last = tokens.last() else return []
+  earlier = tokens[..tokens.size - 1]
+  line = spelling(earlier)
+  if last.kind is :space { return line }
+
+  has_gap = not line.is_empty() and earlier.last()?.kind is some(:space)
+  (if has_gap { line + " " } else { line }) + unfolded(last.text)
+}
+
+pub spec fn unfolded(text: [u8]) -> [u8] { text.filter(byte => byte is not '\r' | '\n') }
+
+pub spec fn is_one_line(text: [u8]) -> Bool {
+  every byte in text { byte is not '\r' | '\n' }
 }
 
 pub spec fn text_of(tokens: [Token]) -> [u8] { tokens.flat_map(token => token.text) }
