@@ -4,8 +4,9 @@
 import ./address { Address }
 import ./encoded_words { decode_words }
 import ./faults { HeaderFault }
+import ./folding { spaced }
 import ./headers { Field }
-import ./tokens { Token, find_kind, is_whole, spell, spelling }
+import ./tokens { Token, find_kind, is_one_line, is_whole, spell, spelling }
 
 // Groups can't nest, so a list is flat, with an entry for each end of a group.
 pub type Entry =
@@ -153,6 +154,11 @@ fn Entry.is_duplicate(self) -> Bool {
 
 // Whether merging has left nothing but comments.
 pub fn is_emptied(entries: [Entry]) -> Bool {
+  // Such a header is dropped, so it mustn't have anyone left, even with no domain, or any group.
+  claim if result {
+    every entry in entries { entry.is_merged() or entry is :comments(_) }
+  }
+
   entries.any(entry => entry.is_duplicate())
     and entries.all(entry => entry.is_duplicate() or entry is :comments(_))
 }
@@ -160,8 +166,13 @@ pub fn is_emptied(entries: [Entry]) -> Bool {
 // Writes a list as items for folding, each with the punctuation that follows it. Duplicates are
 // left out.
 pub fn spell_entries(entries: [Entry]) -> List<List<u8>> {
+  claim spaced(result) == list_text(entries)
+
   var list = Items {}
-  for entry in entries {
+  for at, entry in entries {
+    invariant spaced(list.items) == list_text(entries[..at])
+    invariant list.needs_comma == needs_comma(entries[..at])
+
     match entry {
       :mailbox(mailbox) => if not entry.is_duplicate() { list.add(mailbox.spelled()) }
       :no_domain(tokens) | :comments(tokens) => list.add(spell(tokens))
@@ -183,12 +194,18 @@ pub fn spell_entries(entries: [Entry]) -> List<List<u8>> {
 type Items { items: List<List<u8>> = [], needs_comma: Bool = false }
 
 fn Items.add(edit self, take item: List<u8>) {
+  claim spaced(@items)
+    == spaced(old @items) + (if old @needs_comma { ", " } else { " " }) + old item
+  claim @needs_comma
+
   if @needs_comma { @attach(",") }
   @items.push(item)
   @needs_comma = true
 }
 
 fn Items.attach(edit self, punctuation: [u8]) {
+  claim spaced(@items) == spaced(old @items) + punctuation and @needs_comma == old @needs_comma
+
   edit last = @items.last() else panic("punctuation follows an item")
   last.extend(punctuation)
 }
@@ -282,3 +299,51 @@ spec fn words(tokens: [Token]) -> [Token] {
 }
 
 spec fn atom(text: [u8]) -> Token { Token { kind: :atom, text } }
+
+pub spec fn Entry.is_merged(self) -> Bool {
+  self is :mailbox(mailbox) and mailbox.merged_into is not none
+}
+
+// How an entry is written, apart from the punctuation around it.
+pub spec fn Entry.text(self) -> [u8] {
+  claim is_one_line(result)
+
+  match self {
+    :mailbox(mailbox) => if mailbox.spelled() returns _ { mailbox.spelled() } else { [] }
+    else => spelling(@tokens())
+  }
+}
+
+// An address list on one line: each entry that wasn't merged, and punctuation.
+pub spec fn list_text(entries: [Entry]) -> [u8] {
+  claim is_one_line(result)
+
+  last = entries.last() else return []
+  earlier = entries[..entries.size - 1]
+  if last.is_merged() { return list_text(earlier) }
+
+  gap: [u8] = if needs_comma(earlier) { ", " } else { " " }
+  list_text(earlier) + match last {
+    :group_start(_) => gap + last.text() + ":"
+    :group_end(tokens) if tokens.any(token => token.kind is :comment) => "; " + last.text()
+    :group_end(_) => ";"
+    else => gap + last.text()
+  }
+}
+
+spec fn needs_comma(earlier: [Entry]) -> Bool {
+  last = earlier.last() else return false
+  if last.is_merged() {
+    needs_comma(earlier[..earlier.size - 1])
+  } else {
+    last is not :group_start(_)
+  }
+}
+
+// Everyone who wasn't merged is in the list, with or without a domain.
+pub proof fn is_in_list(entries: [Entry], at: Size) {
+  require at < entries.size and entries[at] is :mailbox(_) | :no_domain(_)
+  require not entries[at].is_merged()
+
+  claim list_text(entries).contains(" " + entries[at].text())
+}

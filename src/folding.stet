@@ -88,9 +88,9 @@ fn unbreakable_parts(text: [u8]) -> List<[u8]> {
 }
 
 // What a header says: its name, and each item after a space.
-pub spec fn one_line(name: [u8], items: [[u8]]) -> [u8] {
-  name + ":" + items.flat_map(item => " " + item)
-}
+pub spec fn one_line(name: [u8], items: [[u8]]) -> [u8] { name + ":" + spaced(items) }
+
+pub spec fn spaced(items: [[u8]]) -> [u8] { items.flat_map(item => " " + item) }
 
 pub spec fn joined(pieces: [[u8]]) -> [u8] { pieces.flat_map(piece => piece) }
 
