@@ -47,10 +47,20 @@ pub fn Header.line_ending(self) -> Str? {
 
 // Returns the headers before the first empty line, and how many bytes they take up.
 pub fn split_headers(message: [u8]) -> (List<Header>, Size) fails BadHeader {
-  claim if succeeds { result.1 <= message.size }
+  claim if succeeds {
+    result.1 <= message.size and texts(result.0) == message[..result.1]
+  }
+
+  claim if succeeds { message[result.1..] is [] | ['\n', ..] | ['\r', '\n', ..] }
+  claim if succeeds {
+    every header in result.0 { header.is_as_read() and is_one_header(header.text) }
+  }
 
   var headers = List<Header>(), rest = message, line = 1
   while rest is not [] | ['\n', ..] | ['\r', '\n', ..] {
+    invariant texts(headers) + rest == message
+    invariant every header in headers { header.is_as_read() and is_one_header(header.text) }
+
     text = rest[..header_size(rest)]
     headers.push(parse_header(text, line) catch fault { fail BadHeader { line, fault } })
     line += text.count(byte => byte == '\n')
@@ -62,7 +72,7 @@ pub fn split_headers(message: [u8]) -> (List<Header>, Size) fails BadHeader {
 
 // A header goes on for as long as its lines begin with a space or a tab.
 fn header_size(text: [u8]) -> Size {
-  claim min(1, text.size) <= result <= text.size
+  claim min(1, text.size) <= result <= text.size and is_one_header(text[..result])
 
   for at, byte in text {
     if byte == '\n' and text.get(at + 1) is not some(' ' | '\t') { return at + 1 }
@@ -73,6 +83,8 @@ fn header_size(text: [u8]) -> Size {
 
 // Another program might find a Bcc in what's refused here, so it can't just be passed on.
 fn parse_header(text: [u8], line: Int) -> Header fails HeaderFault {
+  claim if succeeds { result.text == text and result.is_as_read() }
+
   for at, byte in text {
     if byte == '\r' and text.get(at + 1) is not some('\n') { fail :bare_carriage_return }
   }
@@ -83,4 +95,28 @@ fn parse_header(text: [u8], line: Int) -> Header fails HeaderFault {
 
   field = Field.all.first_where(field => name.equals_no_case_ascii(field.title))
   Header { line, text, name, value: text[colon + 1..], field }
+}
+
+spec fn texts(headers: [Header]) -> [u8] { headers.flat_map(header => header.text) }
+
+// Whether no other header, such as a Bcc, could start inside this text.
+spec fn is_one_header(text: [u8]) -> Bool {
+  every at in 1..text.size { text[at - 1] != '\n' or text[at] is ' ' | '\t' }
+}
+
+// Whether the name, the value and the field are those that the text gives.
+pub spec fn Header.is_as_read(self) -> Bool {
+  colon = @text.find(':') else return false
+  @name == @text[..colon].trim_end()
+    and @value == @text[colon + 1..]
+    and @field == Field.all.first_where(field => @name.equals_no_case_ascii(field.title))
+    and every byte in @name { byte is '!'..='~' }
+}
+
+// No way of writing a blind header's name gets it taken for a visible one.
+pub proof fn blind_headers_are_known_by_name(header: Header) {
+  require header.is_as_read()
+
+  claim header.is_blind()
+    == (header.name.equals_no_case_ascii("bcc") or header.name.equals_no_case_ascii("resent-bcc"))
 }
