@@ -3,13 +3,12 @@
 // Anyone can send the relay a message, so no index or sum may be left to chance.
 must only panic explicitly
 
-import ./src/entries { Entry, Mailbox, is_emptied, parse_entries, spell_entries }
+import ./src/drafts { Draft, mark_duplicates, moved_drafts, tokenize_headers }
+import ./src/entries { Entry, is_emptied, spell_entries }
 import ./src/faults { HeaderFault }
 import ./src/folding { fold, is_well_folded }
-import ./src/headers { BadHeader, Field, Header, split_headers }
-import ./src/merging { Identity, Listing, Role, choose_keepers }
+import ./src/headers { BadHeader, Field, split_headers }
 import ./src/moves { Table }
-import ./src/tokens { Token, is_whole, tokenize }
 
 // What happened to one mailbox in one header: it moved, or was merged, or both.
 pub data Change {
@@ -41,104 +40,63 @@ export fn rewrite(moves: Table, message: [u8]) -> Rewritten fails BadHeader {
   claim if succeeds { result.size_read <= message.size }
 
   (headers, size_read) = split_headers(message)
-  tokens = headers.map(header => tokens_of(header))
-  var drafts = List.filled_by(headers.size, at => Draft.parse(headers[at], tokens[at]))
-
-  for edit draft in drafts { draft.apply(moves) }
-  mark_duplicates(edit drafts)
-
-  usual_ending = headers.first_where(header => not header.is_blind())?.line_ending() else "\r\n"
-  var visible = Part {}, blind = Part {}
-  for draft in drafts {
-    edit part = if draft.header.is_blind() { blind } else { visible }
-    part.add(draft, usual_ending) catch fault { fail BadHeader { line: draft.header.line, fault } }
-  }
-
+  tokens = tokenize_headers(headers)
+  drafts = mark_duplicates(moved_drafts(moves, headers, tokens))
+  (visible, blind) = write_parts(drafts)
   Rewritten { visible, blind, size_read }
 }
 
-fn tokens_of(header: Header) -> List<Token> fails BadHeader {
-  if header.field is none { return [] }
-  tokenize(header.value) catch fault { fail BadHeader { line: header.line, fault } }
-}
-
-// A header that's being rewritten. It has no entries unless it holds addresses.
-data Draft { header: Header, entries: List<Entry> }
-
-fn Draft.parse(header: Header, tokens: [Token]) -> Draft fails BadHeader {
-  proved require every token in tokens { is_whole(token.kind, token.text) }
-
-  entries = parse_entries(tokens) catch fault { fail BadHeader { line: header.line, fault } }
-  Draft { header, entries }
-}
-
-fn Draft.apply(edit self, moves: Table) {
-  for edit entry in @entries {
-    if edit entry is :mailbox(mailbox) { mailbox.new_address = moves.new_address(mailbox.address) }
-  }
-}
-
-// Where a mailbox is: its header, and its place among that header's entries.
-data Position { field: Field, line: Int, entry: Size }
-
-fn mark_duplicates(edit drafts: [Draft]) {
-  var listings = List<Listing>(), positions = List<Position>()
+// Returns the visible part and the blind one.
+fn write_parts(drafts: [Draft]) -> (Part, Part) fails BadHeader {
+  ending = usual_ending(drafts)
+  var visible = Part {}, blind = Part {}
   for draft in drafts {
-    invariant positions.size == listings.size
-
-    field = draft.header.field else continue
-    for at, entry in draft.entries {
-      :mailbox(mailbox) = entry else continue
-      listings.push(listing(field, draft.header.line, mailbox))
-      positions.push(Position { field, line: draft.header.line, entry: at })
-    }
+    written = write(draft, ending) catch fault { fail BadHeader { line: draft.header.line, fault } }
+    if draft.header.is_blind() { blind.append(written) } else { visible.append(written) }
   }
 
-  var merged_into = Map<Position, Field>()
-  for at, keeper in choose_keepers(listings) {
-    if keeper != at { merged_into[positions[at]] = positions[keeper].field }
-  }
-
-  for edit draft in drafts {
-    field = draft.header.field else continue
-    for at, edit entry in draft.entries {
-      if edit entry is :mailbox(mailbox) {
-        mailbox.merged_into =
-          merged_into.get(Position { field, line: draft.header.line, entry: at })
-      }
-    }
-  }
+  (visible, blind)
 }
 
-fn listing(field: Field, line: Int, mailbox: Mailbox) -> Listing {
-  role: Role = if field.is_blind { :blind } else if field is :cc { :copied } else { :direct }
-  who = Identity {
-    audience: if field is :to | :cc | :bcc { :recipients } else { :header(line) },
-    mailbox: mailbox.new_address.key(),
-  }
-
-  Listing { who, role, has_moved: mailbox.has_moved() }
+// The line ending for a header that has none.
+fn usual_ending(drafts: [Draft]) -> Str {
+  drafts.first_where(draft => not draft.header.is_blind())?.header.line_ending() else "\r\n"
 }
 
-fn Part.add(edit self, draft: Draft, usual_ending: Str) fails HeaderFault {
+fn Part.append(edit self, take other: Part) {
+  @headers.append(take other.headers)
+  @changes.append(take other.changes)
+}
+
+// Returns one header's lines and its changes.
+fn write(draft: Draft, usual_ending: Str) -> Part fails HeaderFault {
   Draft { header, entries } = draft
   ending = header.line_ending() else usual_ending
-  field = header.field else return @add_lines(header.text, ending)
+  field = header.field else return Part { headers: ended(header.text, ending) }
   changes = entries.filter_map(entry => change_to(field, entry))
 
   // Leaving a header alone keeps any signature over it valid.
-  if changes.is_empty() and is_well_folded(header.text) { return @add_lines(header.text, ending) }
-
-  @changes.append(changes)
+  if changes.is_empty() and is_well_folded(header.text) {
+    return Part { headers: ended(header.text, ending) }
+  }
 
   // An empty Cc is illegal, and an empty Bcc says that there were blind copies.
-  if is_emptied(entries) { return }
-  for line in fold(header.name, spell_entries(entries)) { @add_lines(line, ending) }
+  if is_emptied(entries) { return Part { changes } }
+  Part { headers: join_lines(fold(header.name, spell_entries(entries)), ending), changes }
 }
 
-fn Part.add_lines(edit self, text: [u8], ending: Str) {
-  @headers.extend(text)
-  if not text.ends_with("\n") { @headers.extend(ending) }
+fn ended(text: [u8], ending: Str) -> List<u8> {
+  if text.ends_with("\n") { text } else { concat([text, ending]) }
+}
+
+fn join_lines(lines: [List<u8>], ending: Str) -> List<u8> {
+  var text = List<u8>()
+  for line in lines {
+    text.extend(line)
+    text.extend(ending)
+  }
+
+  text
 }
 
 fn change_to(field: Field, entry: Entry) -> Change? {

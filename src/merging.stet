@@ -10,7 +10,7 @@ pub table Role | rank: Int {
 }
 
 // Entries are merged only within an audience. To, Cc and Bcc share one, and any other header has
-// its own, which is known by its line.
+// its own, which is known by its place in the message.
 pub type Audience = recipients | header(Int)
 
 pub data Identity { audience: Audience, mailbox: MailboxKey }
