@@ -347,3 +347,12 @@ pub proof fn is_in_list(entries: [Entry], at: Size) {
 
   claim list_text(entries).contains(" " + entries[at].text())
 }
+
+// The same entry, with another outcome if it's a mailbox.
+pub spec fn Entry.moved_to(self, new_address: Address) -> Entry {
+  if self is :mailbox(mailbox) { :mailbox(Mailbox { ..mailbox, new_address }) } else { self }
+}
+
+pub spec fn Entry.merged(self, merged_into: Field?) -> Entry {
+  if self is :mailbox(mailbox) { :mailbox(Mailbox { ..mailbox, merged_into }) } else { self }
+}
