@@ -1,5 +1,7 @@
 // Works out what happens to each entry of each header: where it moves, and whether it's merged.
 
+part proofs/drafts
+
 import ./entries { Entry, Mailbox, parse_entries }
 import ./faults { HeaderFault }
 import ./headers { BadHeader, Field, Header }
@@ -72,7 +74,7 @@ fn moved_entries(moves: Table, tokens: [Token]) -> List<Entry> fails HeaderFault
 pub data Position { field: Field, header: Size, entry: Size }
 
 pub fn mark_duplicates(take drafts: List<Draft>) -> List<Draft> {
-  claim are_marked(old drafts, find_duplicates(old drafts), result)
+  claim are_marked(old drafts, result)
 
   duplicates = find_duplicates(drafts)
   var marked = drafts
@@ -92,7 +94,7 @@ fn Draft.mark(edit self, header: Size, duplicates: Map<Position, Field>) {
 }
 
 // Returns each mailbox that's merged, with the header that still lists it.
-pub fn find_duplicates(drafts: [Draft]) -> Map<Position, Field> {
+fn find_duplicates(drafts: [Draft]) -> Map<Position, Field> {
   claim every position: Position { is_outcome(drafts, position, result.get(position)) }
 
   (listings, positions) = list_mailboxes(drafts)
@@ -183,10 +185,22 @@ spec fn are_moved(moves: Table, entries: [Entry], moved: [Entry]) -> Bool {
   }
 }
 
-// Whether the two differ only in which mailboxes are marked as merged.
-pub spec fn are_marked(drafts: [Draft], duplicates: Map<Position, Field>, marked: [Draft]) -> Bool {
+// Whether the two differ only in which mailboxes are marked as merged, and those are the right
+// ones.
+pub spec fn are_marked(drafts: [Draft], marked: [Draft]) -> Bool {
   marked.size == drafts.size
-    and every header, draft in drafts { is_marked(draft, header, duplicates, marked[header]) }
+    and (every at, draft in drafts { differs_only_in_marks(draft, marked[at]) })
+    and every position: Position {
+      if mailbox_at(marked, position) is some(mailbox) {
+        is_outcome(drafts, position, mailbox.merged_into)
+      }
+    }
+}
+
+pub spec fn differs_only_in_marks(draft: Draft, marked: Draft) -> Bool {
+  marked.header == draft.header
+    and marked.entries.size == draft.entries.size
+    and every at, entry in marked.entries { entry.merged(none) == draft.entries[at].merged(none) }
 }
 
 spec fn is_marked(
@@ -207,15 +221,14 @@ spec fn Position.is_before(self, other: Position) -> Bool {
   @header < other.header or (@header == other.header and @entry < other.entry)
 }
 
-// This is none if there's no mailbox there.
-pub spec fn listing_at(drafts: [Draft], position: Position) -> Listing? {
+pub spec fn mailbox_at(drafts: [Draft], position: Position) -> Mailbox? {
   draft = try drafts.get(position.header)
   :mailbox(mailbox) = try draft.entries.get(position.entry) else return none
-  if draft.header.field == position.field {
-    listing(position.field, position.header, mailbox)
-  } else {
-    none
-  }
+  if draft.header.field == position.field { mailbox } else { none }
+}
+
+pub spec fn listing_at(drafts: [Draft], position: Position) -> Listing? {
+  listing(position.field, position.header, try mailbox_at(drafts, position))
 }
 
 spec fn are_listed(drafts: [Draft], listings: [Listing], positions: [Position]) -> Bool {
