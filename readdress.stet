@@ -4,11 +4,12 @@
 must only panic explicitly
 
 import ./src/drafts { Draft, mark_duplicates, moved_drafts, tokenize_headers }
-import ./src/entries { Entry, is_emptied, spell_entries }
+import ./src/entries { Entry, is_emptied, list_text, spell_entries }
 import ./src/faults { HeaderFault }
-import ./src/folding { fold, is_well_folded }
-import ./src/headers { BadHeader, Field, split_headers }
+import ./src/folding { continues, fold, is_well_folded, joined }
+import ./src/headers { BadHeader, Field, is_one_header, split_headers }
 import ./src/moves { Table }
+import ./src/tokens { is_one_line, unfolded }
 
 // What happened to one mailbox in one header: it moved, or was merged, or both.
 pub data Change {
@@ -48,11 +49,17 @@ export fn rewrite(moves: Table, message: [u8]) -> Rewritten fails BadHeader {
 
 // Returns the visible part and the blind one.
 fn write_parts(drafts: [Draft]) -> (Part, Part) fails BadHeader {
+  claim if succeeds {
+    are_parts_of(drafts, usual_ending(drafts), result.0, result.1)
+  }
+
   ending = usual_ending(drafts)
   var visible = Part {}, blind = Part {}
-  for draft in drafts {
-    written = write(draft, ending) catch fault { fail BadHeader { line: draft.header.line, fault } }
-    if draft.header.is_blind() { blind.append(written) } else { visible.append(written) }
+  for at, draft in drafts {
+    invariant are_parts_of(drafts[..at], ending, visible, blind)
+
+    part = write(draft, ending) catch fault { fail BadHeader { line: draft.header.line, fault } }
+    if draft.header.is_blind() { blind.append(part) } else { visible.append(part) }
   }
 
   (visible, blind)
@@ -60,6 +67,8 @@ fn write_parts(drafts: [Draft]) -> (Part, Part) fails BadHeader {
 
 // The line ending for a header that has none.
 fn usual_ending(drafts: [Draft]) -> Str {
+  claim is_ending(result)
+
   drafts.first_where(draft => not draft.header.is_blind())?.header.line_ending() else "\r\n"
 }
 
@@ -70,6 +79,9 @@ fn Part.append(edit self, take other: Part) {
 
 // Returns one header's lines and its changes.
 fn write(draft: Draft, usual_ending: Str) -> Part fails HeaderFault {
+  proved require is_ending(usual_ending)
+  claim if succeeds and draft.header.is_as_read() { is_written_as(draft, result.headers) }
+
   Draft { header, entries } = draft
   ending = header.line_ending() else usual_ending
   field = header.field else return Part { headers: ended(header.text, ending) }
@@ -90,8 +102,19 @@ fn ended(text: [u8], ending: Str) -> List<u8> {
 }
 
 fn join_lines(lines: [List<u8>], ending: Str) -> List<u8> {
+  proved require is_ending(ending) and lines.size > 0 and continues(lines[1..])
+  claim if is_one_line(joined(lines)) {
+    unfolded(result) == joined(lines) and is_one_header(result)
+  }
+
+  claim result.last() == '\n'
+
   var text = List<u8>()
-  for line in lines {
+  for at, line in lines {
+    invariant unfolded(text) == unfolded(joined(lines[..at]))
+    invariant if at == 0 { text.is_empty() } else { text.last() == '\n' }
+    invariant if is_one_line(joined(lines[..at])) { is_one_header(text) }
+
     text.extend(line)
     text.extend(ending)
   }
@@ -100,6 +123,8 @@ fn join_lines(lines: [List<u8>], ending: Str) -> List<u8> {
 }
 
 fn change_to(field: Field, entry: Entry) -> Change? {
+  claim (result is none) == is_untouched(entry)
+
   :mailbox(mailbox) = entry else return none
   if not mailbox.has_moved() and mailbox.merged_into is none { return none }
 
@@ -110,4 +135,48 @@ fn change_to(field: Field, entry: Entry) -> Change? {
     new_address: mailbox.new_address.spelled(),
     merged_into: mailbox.merged_into,
   }
+}
+
+spec fn is_ending(ending: [u8]) -> Bool { ending == "\n" or ending == "\r\n" }
+
+spec fn is_untouched(entry: Entry) -> Bool {
+  if entry is :mailbox(mailbox) {
+    mailbox.new_address == mailbox.address and mailbox.merged_into is none
+  } else {
+    true
+  }
+}
+
+// The three ways in which a header can go out: copied, dropped, or written again.
+spec fn is_written_as(draft: Draft, text: [u8]) -> Bool {
+  Draft { header, entries } = draft
+  is_copied = text.last() == '\n'
+    and (text == header.text or text == header.text + "\n" or text == header.text + "\r\n")
+  if header.field is none { return is_copied }
+  if text.is_empty() {
+    return (any entry in entries { entry.is_merged() })
+      and every entry in entries { entry.is_merged() or entry is :comments(_) }
+  }
+
+  (is_copied and every entry in entries { is_untouched(entry) })
+    or (unfolded(text) == header.name + ":" + list_text(entries)
+      and is_one_header(text)
+      and text.last() == '\n')
+}
+
+// Whether each part is just its own headers, written in order.
+spec fn are_parts_of(drafts: [Draft], ending: Str, visible: Part, blind: Part) -> Bool {
+  is_ending(ending)
+    and (every draft in drafts { write(draft, ending) returns _ })
+    and is_part_of(drafts.filter(draft => not draft.header.is_blind()), ending, visible)
+    and is_part_of(drafts.filter(draft => draft.header.is_blind()), ending, blind)
+}
+
+spec fn is_part_of(drafts: [Draft], ending: Str, part: Part) -> Bool {
+  part.headers == drafts.flat_map(draft => written(draft, ending).headers)
+    and part.changes == drafts.flat_map(draft => written(draft, ending).changes)
+}
+
+spec fn written(draft: Draft, ending: Str) -> Part {
+  if is_ending(ending) and write(draft, ending) returns part { part } else { Part {} }
 }

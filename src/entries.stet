@@ -156,6 +156,10 @@ fn Entry.is_duplicate(self) -> Bool {
 pub fn is_emptied(entries: [Entry]) -> Bool {
   // Such a header is dropped, so it mustn't have anyone left, even with no domain, or any group.
   claim if result {
+    any entry in entries { entry.is_merged() }
+  }
+
+  claim if result {
     every entry in entries { entry.is_merged() or entry is :comments(_) }
   }
 

@@ -100,7 +100,7 @@ fn parse_header(text: [u8], line: Int) -> Header fails HeaderFault {
 spec fn texts(headers: [Header]) -> [u8] { headers.flat_map(header => header.text) }
 
 // Whether no other header, such as a Bcc, could start inside this text.
-spec fn is_one_header(text: [u8]) -> Bool {
+pub spec fn is_one_header(text: [u8]) -> Bool {
   every at in 1..text.size { text[at - 1] != '\n' or text[at] is ' ' | '\t' }
 }
 
