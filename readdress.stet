@@ -3,11 +3,17 @@
 // Anyone can send the relay a message, so no index or sum may be left to chance.
 must only panic explicitly
 
-import ./src/drafts { Draft, mark_duplicates, moved_drafts, tokenize_headers }
-import ./src/entries { Entry, is_emptied, list_text, spell_entries }
+part proofs/readdress
+
+import ./src/address { Address }
+import ./src/drafts {
+  Draft, Position, are_drafts_of, are_marked, entries_of, mailbox_at, someone_stays, stands_for,
+  can_stand_for, are_moved, mark_duplicates, moved_drafts, tokenize_headers,
+}
+import ./src/entries { Entry, is_emptied, is_in_list, list_text, spell_entries }
 import ./src/faults { HeaderFault }
 import ./src/folding { continues, fold, is_well_folded, joined }
-import ./src/headers { BadHeader, Field, is_one_header, split_headers }
+import ./src/headers { BadHeader, Field, Header, is_one_header, split_headers }
 import ./src/moves { Table }
 import ./src/tokens { is_one_line, unfolded }
 
@@ -40,10 +46,14 @@ export fn rewrite(moves: Table, message: [u8]) -> Rewritten fails BadHeader {
   claim terminates
   claim if succeeds { result.size_read <= message.size }
 
+  // proofs/readdress.stet goes on from this to the rules in NOTES.md.
+  claim if succeeds { is_rewrite_of(moves, message, result) }
+
   (headers, size_read) = split_headers(message)
   tokens = tokenize_headers(headers)
-  drafts = mark_duplicates(moved_drafts(moves, headers, tokens))
-  (visible, blind) = write_parts(drafts)
+  moved = moved_drafts(moves, headers, tokens)
+  marked = mark_duplicates(moved)
+  (visible, blind) = write_parts(marked)
   Rewritten { visible, blind, size_read }
 }
 
@@ -59,6 +69,7 @@ fn write_parts(drafts: [Draft]) -> (Part, Part) fails BadHeader {
     invariant are_parts_of(drafts[..at], ending, visible, blind)
 
     part = write(draft, ending) catch fault { fail BadHeader { line: draft.header.line, fault } }
+    prove part == written(draft, ending)
     if draft.header.is_blind() { blind.append(part) } else { visible.append(part) }
   }
 
@@ -137,6 +148,25 @@ fn change_to(field: Field, entry: Entry) -> Change? {
   }
 }
 
+spec fn is_rewrite_of(moves: Table, message: [u8], rewritten: Rewritten) -> Bool {
+  split_headers(message) returns (headers, _) and any moved: List<Draft> {
+    any marked: List<Draft> { are_steps(moves, headers, moved, marked, rewritten) }
+  }
+}
+
+spec fn are_steps(
+  moves: Table,
+  headers: [Header],
+  moved: [Draft],
+  marked: [Draft],
+  rewritten: Rewritten,
+) -> Bool {
+  (every header in headers { header.is_as_read() })
+    and are_drafts_of(moves, headers, moved)
+    and are_marked(moved, marked)
+    and are_parts_of(marked, usual_ending(marked), rewritten.visible, rewritten.blind)
+}
+
 spec fn is_ending(ending: [u8]) -> Bool { ending == "\n" or ending == "\r\n" }
 
 spec fn is_untouched(entry: Entry) -> Bool {
@@ -178,5 +208,11 @@ spec fn is_part_of(drafts: [Draft], ending: Str, part: Part) -> Bool {
 }
 
 spec fn written(draft: Draft, ending: Str) -> Part {
-  if is_ending(ending) and write(draft, ending) returns part { part } else { Part {} }
+  opaque
+
+  if is_ending(ending) and write(draft, ending) returns _ and write(draft, ending) returns part {
+    part
+  } else {
+    Part {}
+  }
 }

@@ -55,7 +55,7 @@ fn moved_entries(moves: Table, tokens: [Token]) -> List<Entry> fails HeaderFault
   proved require every token in tokens { is_whole(token.kind, token.text) }
 
   claim if succeeds {
-    parse_entries(tokens) returns parsed and are_moved(moves, parsed, result)
+    parse_entries(tokens) returns _ and are_moved(moves, parse_entries(tokens), result)
   }
 
   var entries = parse_entries(tokens)
@@ -159,7 +159,9 @@ fn listing(field: Field, header: Size, mailbox: Mailbox) -> Listing {
 
 spec fn are_tokens_of(headers: [Header], tokens: [List<Token>]) -> Bool {
   tokens.size == headers.size
-    and every at, header in headers { tokens_of(header) returns found and tokens[at] == found }
+    and every at, header in headers {
+      tokens_of(header) returns _ and tokens_of(header) returns found and tokens[at] == found
+    }
     and every list in tokens {
       every token in list { is_whole(token.kind, token.text) }
     }
@@ -169,13 +171,34 @@ spec fn are_tokens_of(headers: [Header], tokens: [List<Token>]) -> Bool {
 pub spec fn are_drafts_of(moves: Table, headers: [Header], drafts: [Draft]) -> Bool {
   drafts.size == headers.size and every at, header in headers {
     drafts[at].header == header
-      and tokens_of(header) returns tokens
-      and moved_entries(moves, tokens) returns entries
-      and drafts[at].entries == entries
+      and is_readable(header)
+      and are_moved(moves, entries_of(header), drafts[at].entries)
   }
 }
 
-spec fn are_moved(moves: Table, entries: [Entry], moved: [Entry]) -> Bool {
+pub spec fn is_readable(header: Header) -> Bool {
+  tokens_of(header) returns _
+    and tokens_of(header) returns tokens
+    and parse_entries(tokens) returns _
+}
+
+// A header's entries as they're read, before any move.
+pub spec fn entries_of(header: Header) -> [Entry] {
+  opaque
+
+  claim every entry in result { entry.is_as_read() }
+  claim if header.field is none { result.is_empty() }
+
+  if is_readable(header)
+      and tokens_of(header) returns tokens
+      and parse_entries(tokens) returns entries {
+    entries
+  } else {
+    []
+  }
+}
+
+pub spec fn are_moved(moves: Table, entries: [Entry], moved: [Entry]) -> Bool {
   moved.size == entries.size and every at, entry in entries {
     if entry is :mailbox(mailbox) {
       moved[at] == entry.moved_to(moves.new_address(mailbox.address))

@@ -38,6 +38,8 @@ pub fn parse_entries(tokens: [Token]) -> List<Entry> fails HeaderFault {
     every entry in result { entry.is_as_read() }
   }
 
+  claim if tokens.is_empty() { succeeds and result.is_empty() }
+
   var entries = List<Entry>(), rest = tokens, is_in_group = false
   while not rest.is_empty() {
     invariant every token in rest { is_whole(token.kind, token.text) }

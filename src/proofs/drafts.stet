@@ -3,18 +3,20 @@ part of drafts
 // The rules of merging, for the entries of a message. They name the headers themselves, and not
 // `listing`, so that a slip there breaks them.
 
-// Whether the mailbox at `position` is still listed by the entry at `keeper`: in the same header,
-// or in one of To, Cc and Bcc that's at least as direct.
+// Whether the mailbox at `position` is still listed by the entry at `keeper`.
 pub spec fn stands_for(drafts: [Draft], keeper: Position, position: Position) -> Bool {
   kept = mailbox_at(drafts, keeper) else return false
   mailbox = mailbox_at(drafts, position) else return false
   kept.merged_into is none
     and kept.new_address.key() == mailbox.new_address.key()
     and (mailbox.merged_into else position.field) == keeper.field
-    and (keeper.header == position.header
-      or (keeper.field, position.field) is (:to, :to | :cc | :bcc)
-        | (:cc, :cc | :bcc)
-        | (:bcc, :bcc))
+    and can_stand_for(keeper, position)
+}
+
+// A mailbox is kept in its own header, or in one of To, Cc and Bcc that's at least as direct.
+pub spec fn can_stand_for(keeper: Position, position: Position) -> Bool {
+  keeper.header == position.header
+    or (keeper.field, position.field) is (:to, :to | :cc | :bcc) | (:cc, :cc | :bcc) | (:bcc, :bcc)
 }
 
 pub proof fn someone_stays(drafts: [Draft], marked: [Draft], position: Position) {
