@@ -103,3 +103,177 @@ pub proof fn only_a_move_merges(drafts: [Draft], marked: [Draft], position: Posi
     }
   }
 }
+
+// Whether `places` lists the positions of the visible headers, and `shown` has their drafts.
+pub spec fn are_visible_drafts(drafts: [Draft], places: [Size], shown: [Draft]) -> Bool {
+  shown.size == places.size
+    and (every at, place in places {
+      place < drafts.size
+        and not drafts[place].header.is_blind()
+        and are_alike(drafts[place], shown[at])
+    })
+    and (every one, place in places {
+      every other in one + 1..places.size { place < places[other] }
+    })
+    and every place, draft in drafts { draft.header.is_blind() or places.has(place) }
+}
+
+// Taking a header out changes the line numbers of those after it, and nothing else.
+pub spec fn are_alike(one: Draft, other: Draft) -> Bool {
+  one.entries == other.entries
+    and Header { ..one.header, line: 0 } == Header { ..other.header, line: 0 }
+}
+
+// The visible entries are merged just as they would be with no blind headers.
+pub proof fn blind_headers_mark_nothing(
+  drafts: [Draft],
+  marked: [Draft],
+  places: [Size],
+  shown: [Draft],
+  shown_marked: [Draft],
+) {
+  require are_visible_drafts(drafts, places, shown)
+  require are_marked(drafts, marked) and are_marked(shown, shown_marked)
+  require every draft in drafts { draft.header.field is not none or draft.entries.is_empty() }
+
+  claim are_visible_drafts(marked, places, shown_marked)
+
+  prove every header, place in places { are_alike(marked[place], shown_marked[header]) } by {
+    prove differs_only_in_marks(drafts[place], marked[place])
+      and differs_only_in_marks(shown[header], shown_marked[header])
+    prove every entry in 0..shown[header].entries.size {
+      marked[place].entries[entry] == shown_marked[header].entries[entry]
+    } by {
+      if shown[header].header.field is some(field) {
+        spec position = Position { field, header, entry }
+        if mailbox_at(shown_marked, position) is some(alone)
+            and mailbox_at(marked, among_all(places, position)) is some(together) {
+          has_same_outcome(drafts, places, shown, position, together.merged_into, alone.merged_into)
+        }
+      }
+    }
+  }
+}
+
+// Where an entry of the visible headers is among all the headers.
+spec fn among_all(places: [Size], position: Position) -> Position {
+  Position { ..position, header: places.get(position.header) else 0 }
+}
+
+spec fn among_visible(places: [Size], position: Position) -> Position {
+  Position { ..position, header: places.find(position.header) else 0 }
+}
+
+proof fn has_same_outcome(
+  drafts: [Draft],
+  places: [Size],
+  shown: [Draft],
+  position: Position,
+  together: Field?,
+  alone: Field?,
+) {
+  require are_visible_drafts(drafts, places, shown) and listing_at(shown, position) is not none
+  require is_outcome(drafts, among_all(places, position), together)
+    and is_outcome(shown, position, alone)
+
+  claim together == alone
+
+  spec placed = among_all(places, position)
+  is_affected_alike(drafts, places, shown, position)
+  has_same_keeper(drafts, places, shown, position, position)
+  prove every keeper: Position {
+    if is_keeper(shown, position, keeper) { is_keeper(drafts, placed, among_all(places, keeper)) }
+  } by {
+    has_same_keeper(drafts, places, shown, position, keeper)
+  }
+
+  prove every one: Position {
+    every other: Position {
+      if is_keeper(drafts, placed, one) and is_keeper(drafts, placed, other) {
+        one.field == other.field
+      }
+    }
+  }
+}
+
+proof fn is_affected_alike(drafts: [Draft], places: [Size], shown: [Draft], position: Position) {
+  require are_visible_drafts(drafts, places, shown) and listing_at(shown, position) is not none
+
+  claim is_affected(drafts, among_all(places, position)) == is_affected(shown, position)
+
+  rivals_correspond(drafts, places, shown, position)
+}
+
+proof fn has_same_keeper(
+  drafts: [Draft],
+  places: [Size],
+  shown: [Draft],
+  position: Position,
+  keeper: Position,
+) {
+  require are_visible_drafts(drafts, places, shown)
+  require listing_at(shown, position) is not none and listing_at(shown, keeper) is not none
+
+  claim is_keeper(drafts, among_all(places, position), among_all(places, keeper))
+    == is_keeper(shown, position, keeper)
+
+  rivals_correspond(drafts, places, shown, keeper)
+  compare_alike(drafts, places, shown, keeper, position)
+}
+
+// Each entry of the visible headers is one of the whole message's, and each of the whole message's
+// is one of those or is blind.
+proof fn rivals_correspond(drafts: [Draft], places: [Size], shown: [Draft], position: Position) {
+  require are_visible_drafts(drafts, places, shown) and listing_at(shown, position) is not none
+
+  claim corresponds(drafts, places, shown, position, position)
+  claim every other: Position {
+    if listing_at(shown, other) is not none { corresponds(drafts, places, shown, position, other) }
+  } by {
+    compare_alike(drafts, places, shown, position, other)
+  }
+
+  claim every other: Position {
+    if listing_at(drafts, other) is some(rival) and rival.role is not :blind {
+      listing_at(shown, among_visible(places, other)) is not none
+        and among_all(places, among_visible(places, other)) == other
+    }
+  }
+
+  compare_alike(drafts, places, shown, position, position)
+}
+
+spec fn corresponds(
+  drafts: [Draft],
+  places: [Size],
+  shown: [Draft],
+  position: Position,
+  other: Position,
+) -> Bool {
+  spec placed = among_all(places, position)
+  spec other_placed = among_all(places, other)
+  listing_at(shown, other) is some(alone)
+    and listing_at(drafts, other_placed) is some(together)
+    and alone.role == together.role
+    and alone.role is not :blind
+    and alone.has_moved == together.has_moved
+    and (listing_at(shown, position)?.who == alone.who)
+      == (listing_at(drafts, placed)?.who == together.who)
+    and other.is_before(position) == other_placed.is_before(placed)
+}
+
+proof fn compare_alike(
+  drafts: [Draft],
+  places: [Size],
+  shown: [Draft],
+  position: Position,
+  other: Position,
+) {
+  require are_visible_drafts(drafts, places, shown)
+  require listing_at(shown, position) is not none and listing_at(shown, other) is not none
+
+  claim corresponds(drafts, places, shown, position, other)
+
+  prove mailbox_at(drafts, among_all(places, position)) == mailbox_at(shown, position)
+  prove mailbox_at(drafts, among_all(places, other)) == mailbox_at(shown, other)
+}
