@@ -8,7 +8,8 @@ part proofs/readdress
 import ./src/address { Address }
 import ./src/drafts {
   Draft, Position, are_drafts_of, are_marked, entries_of, mailbox_at, someone_stays, stands_for,
-  can_stand_for, are_moved, mark_duplicates, moved_drafts, tokenize_headers,
+  can_stand_for, are_moved, are_alike, are_visible_drafts, blind_headers_mark_nothing,
+  mark_duplicates, moved_drafts, tokenize_headers,
 }
 import ./src/entries { Entry, is_emptied, is_in_list, list_text, spell_entries }
 import ./src/faults { HeaderFault }

@@ -173,3 +173,154 @@ proof fn is_in_part(drafts: [Draft], ending: Str, part: Part, draft: Draft) {
     prove appears_at(part.headers, written(draft, ending).headers, before.size)
   }
 }
+
+// **A blind copy is never revealed.** `without` has just the visible headers of `message`, so there
+// may be any number of blind ones, anywhere, with anything in them.
+pub proof fn blind_copies_are_never_revealed(moves: Table, message: [u8], without: [u8]) {
+  claim if rewrite(moves, message) returns rewritten
+      and rewrite(moves, without) returns alone
+      and are_visible_headers(split_headers(message).0, split_headers(without).0) {
+    rewritten.visible == alone.visible
+  }
+
+  if rewrite(moves, message) returns rewritten and rewrite(moves, without) returns alone {
+    spec headers = split_headers(message).0
+    spec shown = split_headers(without).0
+    if are_visible_headers(headers, shown) {
+      prove every moved: List<Draft> {
+        every marked: List<Draft> {
+          if are_steps(moves, headers, moved, marked, rewritten) {
+            rewritten.visible == alone.visible
+          }
+        }
+      } by {
+        prove every shown_moved: List<Draft> {
+          every shown_marked: List<Draft> {
+            if are_steps(moves, shown, shown_moved, shown_marked, alone) {
+              rewritten.visible == alone.visible
+            }
+          }
+        } by {
+          spec places = visible_places(headers)
+          drafts_are_alike(moves, headers, moved, shown, shown_moved)
+          blind_headers_mark_nothing(moved, marked, places, shown_moved, shown_marked)
+          parts_are_alike(marked, places, shown_marked, rewritten, alone)
+        }
+      }
+    }
+  }
+}
+
+spec fn are_visible_headers(headers: [Header], shown: [Header]) -> Bool {
+  shown.map(header => header.text)
+    == headers.filter(header => not header.is_blind()).map(header => header.text)
+}
+
+spec fn visible_places(headers: [Header]) -> [Size] {
+  claim result.size == headers.filter(header => not header.is_blind()).size
+  claim every at, place in result {
+    0 <= place < headers.size
+      and headers.filter(header => not header.is_blind())[at] == headers[place]
+  }
+
+  claim every one, place in result {
+    every other in one + 1..result.size { place < result[other] }
+  }
+
+  claim every place, header in headers { header.is_blind() or result.has(place) }
+
+  last = headers.last() else return []
+  earlier = visible_places(headers[..headers.size - 1])
+  if last.is_blind() { earlier } else { earlier + [headers.size - 1] }
+}
+
+proof fn drafts_are_alike(
+  moves: Table,
+  headers: [Header],
+  drafts: [Draft],
+  shown: [Header],
+  shown_drafts: [Draft],
+) {
+  require are_visible_headers(headers, shown)
+    and every header in headers + shown { header.is_as_read() }
+  require are_drafts_of(moves, headers, drafts) and are_drafts_of(moves, shown, shown_drafts)
+
+  claim are_visible_drafts(drafts, visible_places(headers), shown_drafts)
+
+  prove every at, place in visible_places(headers) {
+    are_alike(drafts[place], shown_drafts[at])
+  } by {
+    prove headers[place].text == shown[at].text
+    prove headers[place].is_as_read() and shown[at].is_as_read()
+    prove Header { ..headers[place], line: 0 } == Header { ..shown[at], line: 0 }
+    prove entries_of(headers[place]) == entries_of(shown[at])
+    prove are_moved(moves, entries_of(shown[at]), drafts[place].entries)
+    prove are_moved(moves, entries_of(shown[at]), shown_drafts[at].entries)
+  }
+}
+
+proof fn parts_are_alike(
+  drafts: [Draft],
+  places: [Size],
+  shown: [Draft],
+  rewritten: Rewritten,
+  alone: Rewritten,
+) {
+  require are_visible_drafts(drafts, places, shown)
+  require are_parts_of(drafts, usual_ending(drafts), rewritten.visible, rewritten.blind)
+  require are_parts_of(shown, usual_ending(shown), alone.visible, alone.blind)
+
+  claim rewritten.visible == alone.visible
+
+  spec ending = usual_ending(shown)
+  spec visible = drafts.filter(draft => not draft.header.is_blind())
+  filter_has_the_places(drafts, places)
+  filter_all(shown, draft => not draft.header.is_blind())
+  prove usual_ending(drafts) == ending
+  prove every at, draft in visible { written(draft, ending) == written(shown[at], ending) } by {
+    is_written_alike(draft, shown[at], ending)
+  }
+
+  flat_map_same(
+    visible,
+    draft => written(draft, ending).headers,
+    shown,
+    draft => written(draft, ending).headers,
+  )
+  flat_map_same(
+    visible,
+    draft => written(draft, ending).changes,
+    shown,
+    draft => written(draft, ending).changes,
+  )
+}
+
+proof fn filter_has_the_places(drafts: [Draft], places: [Size]) {
+  require every place in places {
+    0 <= place < drafts.size and not drafts[place].header.is_blind()
+  }
+
+  require every one, place in places {
+    every other in one + 1..places.size { place < places[other] }
+  }
+
+  require every place, draft in drafts { draft.header.is_blind() or places.has(place) }
+
+  spec visible = drafts.filter(draft => not draft.header.is_blind())
+
+  claim visible.size == places.size and every at, place in places { visible[at] == drafts[place] }
+
+  if drafts.last() is some(last) {
+    filter_has_the_places(
+      drafts[..drafts.size - 1],
+      if last.header.is_blind() { places } else { places[..places.size - 1] },
+    )
+  }
+}
+
+proof fn is_written_alike(one: Draft, other: Draft, ending: Str) {
+  require are_alike(one, other) and is_ending(ending)
+  require write(one, ending) returns _ and write(other, ending) returns _
+
+  claim written(one, ending) == written(other, ending)
+}
