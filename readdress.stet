@@ -14,7 +14,10 @@ import ./src/drafts {
 import ./src/entries { Entry, is_emptied, is_in_list, list_text, spell_entries }
 import ./src/faults { HeaderFault }
 import ./src/folding { continues, fold, is_well_folded, joined }
-import ./src/headers { BadHeader, Field, Header, is_one_header, split_headers }
+import ./src/headers {
+  BadHeader, Field, Header, are_whole, is_one_header, split_headers, texts,
+  there_is_one_way_to_split,
+}
 import ./src/moves { Table }
 import ./src/tokens { is_one_line, unfolded }
 

@@ -211,6 +211,24 @@ pub proof fn blind_copies_are_never_revealed(moves: Table, message: [u8], withou
   }
 }
 
+// Cutting the blind headers out of a message's text leaves such a `without`.
+pub proof fn cutting_leaves_the_visible_headers(message: [u8], without: [u8]) {
+  claim if split_headers(message) returns (headers, _)
+      and without == texts(headers.filter(header => not header.is_blind()))
+      and split_headers(without) returns (shown, _) {
+    are_visible_headers(headers, shown)
+  }
+
+  if split_headers(message) returns (headers, _) and split_headers(without) returns (shown, size) {
+    spec visible = headers.filter(header => not header.is_blind())
+    if without == texts(visible) {
+      spec places = visible_places(headers)
+      prove are_whole(visible, [])
+      there_is_one_way_to_split(visible, shown, without[size..])
+    }
+  }
+}
+
 spec fn are_visible_headers(headers: [Header], shown: [Header]) -> Bool {
   shown.map(header => header.text)
     == headers.filter(header => not header.is_blind()).map(header => header.text)

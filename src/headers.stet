@@ -56,9 +56,11 @@ pub fn split_headers(message: [u8]) -> (List<Header>, Size) fails BadHeader {
     every header in result.0 { header.is_as_read() and is_one_header(header.text) }
   }
 
+  claim if succeeds { are_whole(result.0, message[result.1..]) }
+
   var headers = List<Header>(), rest = message, line = 1
   while rest is not [] | ['\n', ..] | ['\r', '\n', ..] {
-    invariant texts(headers) + rest == message
+    invariant texts(headers) + rest == message and are_whole(headers, rest)
     invariant every header in headers { header.is_as_read() and is_one_header(header.text) }
 
     text = rest[..header_size(rest)]
@@ -73,6 +75,7 @@ pub fn split_headers(message: [u8]) -> (List<Header>, Size) fails BadHeader {
 // A header goes on for as long as its lines begin with a space or a tab.
 fn header_size(text: [u8]) -> Size {
   claim min(1, text.size) <= result <= text.size and is_one_header(text[..result])
+  claim result == text.size or text[result - 1] == '\n'
 
   for at, byte in text {
     if byte == '\n' and text.get(at + 1) is not some(' ' | '\t') { return at + 1 }
@@ -83,7 +86,9 @@ fn header_size(text: [u8]) -> Size {
 
 // Another program might find a Bcc in what's refused here, so it can't just be passed on.
 fn parse_header(text: [u8], line: Int) -> Header fails HeaderFault {
-  claim if succeeds { result.text == text and result.is_as_read() }
+  claim if succeeds {
+    result.text == text and result.is_as_read() and text is ['!'..='~', ..]
+  }
 
   for at, byte in text {
     if byte == '\r' and text.get(at + 1) is not some('\n') { fail :bare_carriage_return }
@@ -97,7 +102,7 @@ fn parse_header(text: [u8], line: Int) -> Header fails HeaderFault {
   Header { line, text, name, value: text[colon + 1..], field }
 }
 
-spec fn texts(headers: [Header]) -> [u8] { headers.flat_map(header => header.text) }
+pub spec fn texts(headers: [Header]) -> [u8] { headers.flat_map(header => header.text) }
 
 // Whether no other header, such as a Bcc, could start inside this text.
 pub spec fn is_one_header(text: [u8]) -> Bool {
@@ -119,4 +124,52 @@ pub proof fn blind_headers_are_known_by_name(header: Header) {
 
   claim header.is_blind()
     == (header.name.equals_no_case_ascii("bcc") or header.name.equals_no_case_ascii("resent-bcc"))
+}
+
+// Whether each header starts with a name, and ends with a line break unless nothing follows it.
+pub spec fn are_whole(headers: [Header], rest: [u8]) -> Bool {
+  every at, header in headers {
+    header.text is ['!'..='~', ..]
+      and is_one_header(header.text)
+      and (header.text.last() == '\n' or (at == headers.size - 1 and rest.is_empty()))
+  }
+}
+
+// Headers that are put together split into the same headers again.
+pub proof fn there_is_one_way_to_split(given: [Header], found: [Header], rest: [u8]) {
+  require are_whole(given, []) and are_whole(found, rest) and texts(found) + rest == texts(given)
+  require rest is [] | ['\n', ..] | ['\r', '\n', ..]
+  decreases given.size
+
+  claim found.size == given.size and every at, header in found { header.text == given[at].text }
+
+  if given.size > 0 {
+    starts_with_first(given)
+    prove found.size > 0
+    starts_with_first(found)
+    if given.size > 1 { starts_with_first(given[1..]) }
+    if found.size > 1 { starts_with_first(found[1..]) }
+    spec all = texts(given)
+    spec one = given[0].text
+    spec other = found[0].text
+    prove one == all[..one.size] and other == all[..other.size]
+    prove if one.size < all.size {
+      all[one.size - 1] == '\n' and all[one.size] is not ' ' | '\t'
+    }
+
+    prove if other.size < all.size {
+      all[other.size - 1] == '\n' and all[other.size] is not ' ' | '\t'
+    }
+
+    prove one == other
+    there_is_one_way_to_split(given[1..], found[1..], rest)
+  } else if found.size > 0 {
+    starts_with_first(found)
+  }
+}
+
+proof fn starts_with_first(headers: [Header]) {
+  require headers.size > 0
+
+  claim texts(headers) == headers[0].text + texts(headers[1..])
 }
