@@ -67,3 +67,14 @@ pub fn Address.spelled_local(self) -> Text {
 }
 
 pub fn Address.spelled(self) -> Text { "{@spelled_local()}@{@domain}" }
+
+// Two people are never taken for one: only ASCII case and a domain's final dot are ignored.
+pub proof fn keys_tell_mailboxes_apart(one: Address, other: Address) {
+  claim (one.key() == other.key())
+    == (one.local.equals_no_case_ascii(other.local)
+      and without_final_dot(one.domain).equals_no_case_ascii(without_final_dot(other.domain)))
+}
+
+spec fn without_final_dot(domain: [u8]) -> [u8] {
+  if domain.last() == '.' { domain[..domain.size - 1] } else { domain }
+}

@@ -35,3 +35,15 @@ test "a malformed domain is refused" {
 test "a domain in brackets can't have a control character either" {
   expect address("ann", each("[1\u{1b}]", "[\u{0}]", "[\u{85}]")) fails :bad_address
 }
+
+const local_scraps: List<Text> = [
+  "a", "Zoë", ".", " ", "@", ",", "\"", "\\", "(", "<", "=?x?Q?", "?=",
+]
+
+type LocalScrap = Int where 0 <= it < 12
+type LocalScraps = List<LocalScrap> where 1 <= it.size <= 6
+
+test "any local part is spelled so that it reads back" (picks: LocalScraps) {
+  written = Address { local: picks.map(pick => local_scraps[pick]).join(""), domain: "x" }
+  expect address(written.spelled_local(), "x") == written
+}
