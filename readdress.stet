@@ -5,19 +5,13 @@ must only panic explicitly
 
 part proofs/readdress
 
-import ./src/address { Address }
 import ./src/drafts {
-  Draft, Position, are_drafts_of, are_marked, entries_of, mailbox_at, someone_stays, stands_for,
-  can_stand_for, are_moved, are_alike, are_visible_drafts, blind_headers_mark_nothing,
-  mark_duplicates, moved_drafts, tokenize_headers,
+  Draft, are_drafts_of, are_marked, mark_duplicates, moved_drafts, tokenize_headers,
 }
-import ./src/entries { Entry, is_emptied, is_in_list, list_text, spell_entries }
+import ./src/entries { Entry, is_emptied, list_text, spell_entries }
 import ./src/faults { HeaderFault }
 import ./src/folding { continues, fold, is_well_folded, joined }
-import ./src/headers {
-  BadHeader, Field, Header, are_whole, is_one_header, split_headers, texts,
-  there_is_one_way_to_split,
-}
+import ./src/headers { BadHeader, Field, Header, is_one_header, split_headers }
 import ./src/moves { Table }
 import ./src/tokens { is_one_line, unfolded }
 
@@ -152,6 +146,7 @@ fn change_to(field: Field, entry: Entry) -> Change? {
   }
 }
 
+// Whether the result is what the steps give, each by its own claims.
 spec fn is_rewrite_of(moves: Table, message: [u8], rewritten: Rewritten) -> Bool {
   split_headers(message) returns (headers, _) and any moved: List<Draft> {
     any marked: List<Draft> { are_steps(moves, headers, moved, marked, rewritten) }
@@ -211,6 +206,7 @@ spec fn is_part_of(drafts: [Draft], ending: Str, part: Part) -> Bool {
     and part.changes == drafts.flat_map(draft => written(draft, ending).changes)
 }
 
+// What `write` returns, for a draft that it doesn't refuse.
 spec fn written(draft: Draft, ending: Str) -> Part {
   opaque
 

@@ -2,6 +2,14 @@ part of readdress
 
 // The rules in NOTES.md, for a whole call of `rewrite`.
 
+import /src/address { Address }
+import /src/drafts {
+  Position, are_alike, are_moved, are_visible_drafts, blind_headers_mark_nothing, can_stand_for,
+  entries_of, someone_stays, stands_for,
+}
+import /src/entries { is_in_list }
+import /src/headers { are_whole, texts, there_is_one_way_to_split }
+
 // Whether the result has this entry of this header, at the address that the table gives. Either the
 // header was copied, or the entry is in the header that was written for it.
 spec fn is_sent(moves: Table, rewritten: Rewritten, header: Header, entry: Entry) -> Bool {
@@ -22,7 +30,7 @@ spec fn lists(text: [u8], header: Header, entry: Entry) -> Bool {
       and unfolded(text).contains(" " + entry.text()))
 }
 
-// Whether someone at `keeper` has the same new address as `mailbox`, and is in the result.
+// Whether someone at `keeper` goes to the same mailbox as `address` does, and is in the result.
 spec fn is_sent_for(
   moves: Table,
   headers: [Header],
