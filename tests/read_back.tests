@@ -1,0 +1,79 @@
+// The proofs show what's written, and stop short of how it's read. So this reads it back.
+
+import ../readdress { rewrite }
+import ../src/entries { parse_entries }
+import ../src/headers { split_headers }
+import ../src/moves { Table }
+import ../src/tokens { tokenize }
+
+// Each "#" becomes a number, so that nobody is listed twice.
+table Piece   | text: Str {
+  moved       | "u#@old"
+  renamed     | "x#@old"
+  unmoved     | "u#@other"
+  spread_out  | `"u#" (u#@old) @ (1) old . (2)`
+  named       | `"u#@old, \"Lee\"" <u#@old>`
+  encoded     | "=?utf-8?Q?u#@old,_(?= <u#@old> (a (u#@old) \\) b)"
+  routed      | "<@old,@other:u#@old>"
+  folded      | "\"Ann\r\n\tLee\"\r\n <u#@old>"
+  long_name   | `"a name that has to be folded, since it has more than seventy-six bytes of u#@old" <u#@old>`
+  local_name  | "root#"
+  comment     | "(u#@old)"
+  empty       | ""
+  group       | "u#@old: u#@old; (u#@old)"
+  empty_group | "\"G#\":;"
+}
+
+type Pieces = List<Piece> where it.size <= 8
+type Separator = comma | spaced_comma | semicolon
+
+// What a reader finds in the first header.
+data Reading { entries: List<Text>, quotes_and_comments: List<Text> }
+
+fn reading(message: [u8]) -> Reading {
+  tokens = tokenize(split_headers(message).0[0].value)
+  entries: List<Text> = parse_entries(tokens).map(entry => match entry {
+    :mailbox(mailbox) => "{mailbox.address.spelled()} {mailbox.display_name()}"
+    :no_domain(_) => "no domain"
+    :comments(_) => "comments"
+    :group_start(_) => "group"
+    :group_end(_) => "end"
+  })
+
+  enclosed = tokens.filter(token => token.kind is :quoted | :comment | :loose_word)
+  Reading {
+    entries,
+    quotes_and_comments: enclosed.map(token => token.text.utf8_lossy().replace("\r\n", "")),
+  }
+}
+
+// Moves the address at the start of an entry's reading.
+fn moved(entry: Str) -> Text {
+  (address, name) = entry.cut(' ')
+  local = address.strip_suffix("@old") else address.strip_suffix("@old.") else return entry
+  renamed = if local.starts_with("x") { "\"y {local}\"" } else { "{local}" }
+  "{renamed}@new {name else ""}"
+}
+
+test "a rewritten header has the same entries, names and comments" (
+  pieces: Pieces,
+  separator: Separator,
+) {
+  gap = match separator {
+    :comma => ","
+    :spaced_comma => " ,\r\n "
+    :semicolon => ";"
+  }
+
+  value = List.filled_by(pieces.size, at => pieces[at].text.replace("#", "{at}")).join(gap)
+  renames = List.filled_by(pieces.size, at => "move x{at}@old \"y x{at}\"@new\n").join("")
+  message = "To: {value}\r\n"
+  before = reading(message)
+  after = reading(rewrite(Table.parse("{renames}move old new"), message).visible.headers)
+
+  expect after.entries == before.entries.map(entry => moved(entry))
+
+  // The only quoted strings that a rewrite adds are the new local parts.
+  expect after.quotes_and_comments.filter(text => not text.starts_with("\"y x"))
+    == before.quotes_and_comments
+}
