@@ -50,8 +50,10 @@ export fn Table.parse(text: [u8]) -> Table fails BadRule {
   moves
 }
 
-// Returns none for a blank line or a comment.
+// Returns none for a blank line or a comment. No other line is ever skipped.
 fn parse_line(line: [u8]) -> (Source, Rule)? fails RuleFault {
+  claim (succeeds and result is none) == (line.trim() is [] | ['#', ..])
+
   words = line.trim()
   if words.is_empty() or words.starts_with("#") { return none }
 
