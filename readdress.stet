@@ -122,7 +122,6 @@ fn join_lines(lines: [List<u8>], ending: Str) -> List<u8> {
   for at, line in lines {
     invariant unfolded(text) == unfolded(joined(lines[..at]))
     invariant if at == 0 { text.is_empty() } else { text.last() == '\n' }
-    invariant if is_one_line(joined(lines[..at])) { is_one_header(text) }
 
     text.extend(line)
     text.extend(ending)

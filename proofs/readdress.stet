@@ -142,7 +142,6 @@ proof fn what_stays_is_sent(
   spec text = written(draft, ending).headers
   prove are_moved(moves, entries_of(headers[at]), moved[at].entries)
   prove draft.entries[index] == moved[at].entries[index]
-  prove is_written_as(draft, text)
   written_header_lists(draft, text, index)
   if draft.header.is_blind() {
     is_in_part(marked.filter(other => other.header.is_blind()), ending, rewritten.blind, draft)
@@ -231,7 +230,6 @@ pub proof fn cutting_leaves_the_visible_headers(message: [u8], without: [u8]) {
     spec visible = headers.filter(header => not header.is_blind())
     if without == texts(visible) {
       spec places = visible_places(headers)
-      prove are_whole(visible, [])
       there_is_one_way_to_split(visible, shown, without[size..])
     }
   }
@@ -277,11 +275,9 @@ proof fn drafts_are_alike(
     are_alike(drafts[place], shown_drafts[at])
   } by {
     prove headers[place].text == shown[at].text
-    prove headers[place].is_as_read() and shown[at].is_as_read()
     prove Header { ..headers[place], line: 0 } == Header { ..shown[at], line: 0 }
     prove entries_of(headers[place]) == entries_of(shown[at])
     prove are_moved(moves, entries_of(shown[at]), drafts[place].entries)
-    prove are_moved(moves, entries_of(shown[at]), shown_drafts[at].entries)
   }
 }
 
@@ -303,22 +299,7 @@ proof fn parts_are_alike(
   filter_has_the_places(drafts, places)
   filter_all(shown, draft => not draft.header.is_blind())
   prove usual_ending(drafts) == ending
-  prove every at, draft in visible { written(draft, ending) == written(shown[at], ending) } by {
-    is_written_alike(draft, shown[at], ending)
-  }
-
-  flat_map_same(
-    visible,
-    draft => written(draft, ending).headers,
-    shown,
-    draft => written(draft, ending).headers,
-  )
-  flat_map_same(
-    visible,
-    draft => written(draft, ending).changes,
-    shown,
-    draft => written(draft, ending).changes,
-  )
+  prove every at, draft in visible { written(draft, ending) == written(shown[at], ending) }
 }
 
 proof fn filter_has_the_places(drafts: [Draft], places: [Size]) {
@@ -342,11 +323,4 @@ proof fn filter_has_the_places(drafts: [Draft], places: [Size]) {
       if last.header.is_blind() { places } else { places[..places.size - 1] },
     )
   }
-}
-
-proof fn is_written_alike(one: Draft, other: Draft, ending: Str) {
-  require are_alike(one, other) and is_ending(ending)
-  require write(one, ending) returns _ and write(other, ending) returns _
-
-  claim written(one, ending) == written(other, ending)
 }

@@ -16,9 +16,7 @@ pub fn tokenize_headers(headers: [Header]) -> List<List<Token>> fails BadHeader 
   claim if succeeds { are_tokens_of(headers, result) }
 
   var tokens = List<List<Token>>()
-  for at, header in headers {
-    invariant are_tokens_of(headers[..at], tokens)
-
+  for header in headers {
     tokens.push(tokens_of(header) catch fault { fail BadHeader { line: header.line, fault } })
   }
 
@@ -59,11 +57,7 @@ fn moved_entries(moves: Table, tokens: [Token]) -> List<Entry> fails HeaderFault
   }
 
   var entries = parse_entries(tokens)
-  spec parsed = entries
-  for at, edit entry in entries {
-    invariant entries.size == parsed.size and are_moved(moves, parsed[..at], entries[..at])
-    invariant entries[at..] == parsed[at..]
-
+  for edit entry in entries {
     if edit entry is :mailbox(mailbox) { mailbox.new_address = moves.new_address(mailbox.address) }
   }
 
@@ -123,12 +117,6 @@ fn list_mailboxes(drafts: [Draft]) -> (List<Listing>, List<Position>) {
 
   var listings = List<Listing>(), positions = List<Position>()
   for header, draft in drafts {
-    invariant positions.size == listings.size and are_listed(drafts, listings, positions)
-    invariant every position: Position {
-      positions.has(position)
-        == (listing_at(drafts, position) is not none and position.header < header)
-    }
-
     field = draft.header.field else continue
     for at, entry in draft.entries {
       invariant are_listed(drafts, listings, positions)

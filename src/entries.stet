@@ -42,9 +42,7 @@ pub fn parse_entries(tokens: [Token]) -> List<Entry> fails HeaderFault {
 
   var entries = List<Entry>(), rest = tokens, is_in_group = false
   while not rest.is_empty() {
-    invariant every token in rest { is_whole(token.kind, token.text) }
     invariant wording(tokens_of(entries)) + wording(rest) == wording(tokens)
-    invariant every entry in entries { entry.is_as_read() }
 
     piece = rest[..piece_size(rest)]
     separator = rest.get(piece.size)?.kind

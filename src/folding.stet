@@ -65,13 +65,11 @@ fn unbreakable_parts(text: [u8]) -> List<[u8]> {
 
   var parts = List<[u8]>(), start = 0, is_escaped = false, follows_word = false
   for at, byte in text {
-    invariant start <= at and joined(parts) == text[..start]
     invariant is_one_word(text[start..at])
       and every part in parts { is_one_word(part) and part.size <= text.size }
     invariant if at == 0 { not follows_word } else { start < at }
     invariant if at > 0 and not is_space_or_tab(text[at - 1]) { follows_word }
     invariant if is_escaped { at > 0 and text[at - 1] == '\\' }
-    invariant if text is [' ', ..] { continues(parts) and is_space_or_tab(text[start]) }
 
     is_gap = byte is ' ' | '\t' and not is_escaped
     if is_gap and follows_word {

@@ -61,7 +61,6 @@ pub fn split_headers(message: [u8]) -> (List<Header>, Size) fails BadHeader {
   var headers = List<Header>(), rest = message, line = 1
   while rest is not [] | ['\n', ..] | ['\r', '\n', ..] {
     invariant texts(headers) + rest == message and are_whole(headers, rest)
-    invariant every header in headers { header.is_as_read() and is_one_header(header.text) }
 
     text = rest[..header_size(rest)]
     headers.push(parse_header(text, line) catch fault { fail BadHeader { line, fault } })
@@ -145,26 +144,19 @@ pub proof fn there_is_one_way_to_split(given: [Header], found: [Header], rest: [
 
   if given.size > 0 {
     starts_with_first(given)
-    prove found.size > 0
     starts_with_first(found)
-    if given.size > 1 { starts_with_first(given[1..]) }
-    if found.size > 1 { starts_with_first(found[1..]) }
     spec all = texts(given)
     spec one = given[0].text
     spec other = found[0].text
     prove one == all[..one.size] and other == all[..other.size]
-    prove if one.size < all.size {
-      all[one.size - 1] == '\n' and all[one.size] is not ' ' | '\t'
-    }
 
     prove if other.size < all.size {
       all[other.size - 1] == '\n' and all[other.size] is not ' ' | '\t'
     }
 
+    // Neither first header can be the longer, since the next would then start inside it.
     prove one == other
     there_is_one_way_to_split(given[1..], found[1..], rest)
-  } else if found.size > 0 {
-    starts_with_first(found)
   }
 }
 

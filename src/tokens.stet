@@ -35,9 +35,6 @@ pub fn tokenize(value: [u8]) -> List<Token> fails HeaderFault {
 
   var tokens = List<Token>(), rest = value
   while not rest.is_empty() {
-    invariant text_of(tokens) + rest == value
-    invariant every token in tokens { is_whole(token.kind, token.text) }
-
     (kind, size) = first_token(rest)
     tokens.push(Token { kind, text: rest[..size] })
     rest = rest[size..]
@@ -84,7 +81,6 @@ fn comment_size(text: [u8]) -> Size? {
   var depth = 0, is_escaped = false
   for at, byte in text {
     invariant depth == open_comments(text[..at]) and is_escaped == escapes_next(text[..at])
-    invariant every size in 1..=at { open_comments(text[..size]) > 0 }
 
     if not is_escaped {
       if byte == '(' { depth += 1 }
@@ -107,7 +103,6 @@ fn size_through(text: [u8], closer: u8) -> Size? {
   var at = 1
   while at < text.size {
     invariant at >= 1 and (at > text.size or not escapes_next(text[..at]))
-    invariant every done in 1..min(at, text.size) { not is_unescaped(text, done, closer) }
 
     if text[at] == closer { return at + 1 }
     at += if text[at] == '\\' { 2 } else { 1 }

@@ -19,26 +19,22 @@ pub spec fn can_stand_for(keeper: Position, position: Position) -> Bool {
     or (keeper.field, position.field) is (:to, :to | :cc | :bcc) | (:cc, :cc | :bcc) | (:bcc, :bcc)
 }
 
+// **Merging loses nobody.**
 pub proof fn someone_stays(drafts: [Draft], marked: [Draft], position: Position) {
   require are_marked(drafts, marked) and mailbox_at(drafts, position) is not none
 
   claim any keeper: Position { stands_for(marked, keeper, position) }
 
-  prove mailbox_at(marked, position) is not none
-
   spec merged_into = mailbox_at(marked, position)?.merged_into
   prove is_outcome(drafts, position, merged_into)
-  if merged_into is none {
-    prove stands_for(marked, position, position)
-  } else {
+  if merged_into is not none {
     prove every keeper: Position {
       if is_keeper(drafts, position, keeper) and merged_into == keeper.field {
         stands_for(marked, keeper, position)
       }
     } by {
+      // A keeper is its own keeper, so it's never merged away in its turn.
       prove is_keeper(drafts, keeper, keeper)
-      prove mailbox_at(marked, keeper) is some(kept)
-        and is_outcome(drafts, keeper, kept.merged_into)
     }
   }
 }
@@ -71,14 +67,10 @@ pub proof fn a_move_leaves_one_entry(
   claim mailbox_at(marked, one)?.merged_into is not none
     or mailbox_at(marked, other)?.merged_into is not none
 
-  prove listing_at(drafts, moved) is some(listed) and listed.has_moved
-  prove listing_at(drafts, one)?.who == listing_at(drafts, moved)?.who
   prove listing_at(drafts, other)?.who == listing_at(drafts, moved)?.who
-  prove is_affected(drafts, one)
-  prove is_affected(drafts, other) or not is_keeper(drafts, one, one)
+
+  // A mailbox has only one keeper.
   prove not (is_keeper(drafts, one, one) and is_keeper(drafts, other, other))
-  prove mailbox_at(marked, one) is some(first) and is_outcome(drafts, one, first.merged_into)
-  prove mailbox_at(marked, other) is some(second) and is_outcome(drafts, other, second.merged_into)
 }
 
 // Duplicates that no move caused are left.
@@ -89,18 +81,6 @@ pub proof fn only_a_move_merges(drafts: [Draft], marked: [Draft], position: Posi
     are_rivals(drafts, moved, position)
       and mailbox_at(drafts, moved) is some(mailbox)
       and mailbox.new_address != mailbox.address
-  }
-
-  prove is_outcome(drafts, position, mailbox_at(marked, position)?.merged_into)
-  prove is_affected(drafts, position)
-  prove every moved: Position {
-    if listing_at(drafts, moved) is some(rival)
-        and rival.has_moved
-        and listing_at(drafts, position)?.who == rival.who {
-      are_rivals(drafts, moved, position)
-        and mailbox_at(drafts, moved) is some(mailbox)
-        and mailbox.new_address != mailbox.address
-    }
   }
 }
 
@@ -139,8 +119,6 @@ pub proof fn blind_headers_mark_nothing(
   claim are_visible_drafts(marked, places, shown_marked)
 
   prove every header, place in places { are_alike(marked[place], shown_marked[header]) } by {
-    prove differs_only_in_marks(drafts[place], marked[place])
-      and differs_only_in_marks(shown[header], shown_marked[header])
     prove every entry in 0..shown[header].entries.size {
       marked[place].entries[entry] == shown_marked[header].entries[entry]
     } by {
@@ -183,8 +161,6 @@ proof fn has_same_outcome(
   has_same_keeper(drafts, places, shown, position, position)
   prove every keeper: Position {
     if is_keeper(shown, position, keeper) { is_keeper(drafts, placed, among_all(places, keeper)) }
-  } by {
-    has_same_keeper(drafts, places, shown, position, keeper)
   }
 
   prove every one: Position {
@@ -229,8 +205,6 @@ proof fn rivals_correspond(drafts: [Draft], places: [Size], shown: [Draft], posi
   claim corresponds(drafts, places, shown, position, position)
   claim every other: Position {
     if listing_at(shown, other) is not none { corresponds(drafts, places, shown, position, other) }
-  } by {
-    compare_alike(drafts, places, shown, position, other)
   }
 
   claim every other: Position {
@@ -239,8 +213,6 @@ proof fn rivals_correspond(drafts: [Draft], places: [Size], shown: [Draft], posi
         and among_all(places, among_visible(places, other)) == other
     }
   }
-
-  compare_alike(drafts, places, shown, position, position)
 }
 
 spec fn corresponds(
@@ -273,7 +245,4 @@ proof fn compare_alike(
   require listing_at(shown, position) is not none and listing_at(shown, other) is not none
 
   claim corresponds(drafts, places, shown, position, other)
-
-  prove mailbox_at(drafts, among_all(places, position)) == mailbox_at(shown, position)
-  prove mailbox_at(drafts, among_all(places, other)) == mailbox_at(shown, other)
 }
