@@ -34,6 +34,11 @@ test "text that looks like an address stays as it is" {
   expect sent("To: {decoy}: ann@old;\n") == "To: {decoy}: ann@new;\n"
 }
 
+test "an encoded word can't make a recipient out of a quoted name" {
+  to = `To: =?a?Q?"?=, ann@old, =?a?Q?"?= <cy@x>`
+  expect sent("{to}\nCc: ann@new\n") fails BadHeader { line: 1, .. }
+}
+
 test "an address inside another's local part stays as it is" {
   message = "To: \"ann@old\"@x, ann%old@x, \"ann@old\"\n"
   expect sent(message) == message
