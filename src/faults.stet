@@ -11,4 +11,5 @@ pub table HeaderFault  | message: Str {
   not_a_header         | "this isn't a header"
   bare_carriage_return | "a carriage return has no line feed after it"
   cannot_fold          | "a word is too long for a line of 998 bytes"
+  two_readings         | "an encoded word overlaps a quoted string or a comment"
 }

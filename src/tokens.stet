@@ -40,7 +40,51 @@ pub fn tokenize(value: [u8]) -> List<Token> fails HeaderFault {
     rest = rest[size..]
   }
 
+  if has_two_readings(value, tokens) { fail :two_readings }
   tokens
+}
+
+// A reader that keeps to RFC 5322 lets a quotation mark or a bracket in a loose word open
+// something. That's harmless if it never closes, or holds only more words, as when a long name is
+// cut into several. Otherwise that reader would find other recipients than this one does.
+fn has_two_readings(value: [u8], tokens: [Token]) -> Bool {
+  proved require text_of(tokens) == value
+  proved require every token in tokens { token.text.size > 0 }
+
+  if find_kind(tokens, :loose_word) is none { return false }
+  is_enclosed = enclosed_bytes(value) else return false
+
+  var start = 0
+  for at, token in tokens {
+    invariant start + text_of(tokens[at..]).size == value.size
+
+    if is_enclosed[start] and token.kind is not :space | :atom | :loose_word { return true }
+    start += token.text.size
+  }
+
+  false
+}
+
+// Says of each byte whether, by RFC 5322 alone, a quoted string, a comment or a literal is open
+// before it. Returns none if one is never closed.
+fn enclosed_bytes(value: [u8]) -> List<Bool>? {
+  claim if result is some(is_enclosed) { is_enclosed.size == value.size }
+
+  var is_enclosed = List<Bool>(), rest = value
+  while rest is [first, ..] {
+    size = match first {
+      '(' => try comment_size(rest)
+      '"' => try size_through(rest, '"')
+      '[' => try size_through(rest, ']')
+      else => 1
+    }
+
+    is_enclosed.push(false)
+    is_enclosed.grow_by(size - 1, true)
+    rest = rest[size..]
+  }
+
+  is_enclosed
 }
 
 fn first_token(text: [u8]) -> (Kind, Size) fails HeaderFault {

@@ -65,6 +65,7 @@ class SizeTest(unittest.TestCase):
 
     def test_hostile_names(self):
         count = 500_000
-        for name in ["( " * count + ") " * count, "=?a?Q?=?=? " * count, "=?utf-8?Q?a?= " * count]:
+        words = ["=?a?Q?=?=? ", "=?utf-8?Q?a?= ", "=?a?Q?(?= "]
+        for name in ["( " * count + ") " * count] + [word * count for word in words]:
             result = rewrite(f"To: {name}<a@old.example>\n")
             self.assertTrue(result.replace("\n ", " ") == f"To: {name}<a@new.example>\n")
