@@ -106,6 +106,15 @@ test "a refusal says which header is at fault" {
   expect sent("To: {"a".repeat(999)}@x\n") fails BadHeader { line: 1, fault: :cannot_fold }
 }
 
+test "a mailbox isn't taken for a group's name or a source route" {
+  to = each(
+    "Ann <ann@old>: Bob <bob@old>",
+    "Ann <ann@old> Team: bob@old;",
+    "<, ann@old, G: bob@old>",
+  )
+  expect sent("To: {to}\n") fails BadHeader { line: 1, .. }
+}
+
 test "the direct recipient is kept over the copied one, wherever each stands" {
   result = rewritten("Cc: Ann <ann@old>, cy@old\nTo: A. <ANN@new>\n").visible
   expect result.headers == "Cc: cy@old\nTo: A. <ANN@new>\n"
