@@ -275,7 +275,8 @@ spec fn wording(tokens: [Token]) -> [Token] {
 }
 
 // **A name is never taken for the address.** If a mailbox has a "<", everything up to the first is
-// in `before`, and the address is read from `local` and `domain` alone.
+// in `before`, and the address is read from `local` and `domain` alone. Nor is an address in angle
+// brackets ever taken for a group's name.
 pub spec fn Entry.is_as_read(self) -> Bool {
   match self {
     :mailbox(mailbox) => has_angle(mailbox.before) == has_angle(mailbox.tokens())
@@ -286,7 +287,8 @@ pub spec fn Entry.is_as_read(self) -> Bool {
     :comments(tokens) | :group_end(tokens) => every token in tokens {
       token.kind is :space | :comment
     }
-    :no_domain(_) | :group_start(_) => true
+    :group_start(name) => not has_angle(name)
+    :no_domain(_) => true
   }
 }
 
