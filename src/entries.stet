@@ -6,7 +6,7 @@ import ./encoded_words { decode_words }
 import ./faults { HeaderFault }
 import ./folding { spaced }
 import ./headers { Field }
-import ./tokens { Token, find_kind, is_one_line, is_whole, spell, spelling }
+import ./tokens { Kind, Token, find_kind, is_one_line, is_whole, spell, spelling }
 
 // Groups can't nest, so a list is flat, with an entry for each end of a group.
 pub type Entry =
@@ -52,6 +52,9 @@ pub fn parse_entries(tokens: [Token]) -> List<Entry> fails HeaderFault {
 
     if separator is some(:colon) {
       if is_in_group { fail :nested_group }
+
+      // That would be a recipient whose comma is missing, and not a part of the group's name.
+      if find_kind(piece, :open_angle) is not none { fail :unexpected_character }
       entries.push(:group_start(piece))
       is_in_group = true
     } else if piece.any(token => token.kind is not :space) {
@@ -132,8 +135,14 @@ fn route_size(tokens: [Token]) -> Size {
   claim result <= tokens.size
 
   colon = find_kind(tokens, :colon) else return 0
-  first = tokens.first_where(token => not token.is_filler())?.kind
-  if first is some(:at_sign | :comma) { colon + 1 } else { 0 }
+  kinds = tokens[..colon].filter(token => not token.is_filler()).map(token => token.kind)
+  is_route = not kinds.is_empty() and kinds.split_where(kind => kind is :comma).all(is_hop)
+  if is_route { colon + 1 } else { 0 }
+}
+
+// A route names only domains, so no recipient can be passed over in one.
+fn is_hop(kinds: [Kind]) -> Bool {
+  kinds.is_empty() or (kinds[0] is :at_sign and kinds[1..].all(kind => kind is :atom | :literal))
 }
 
 // Returns the name as a person would read it, with U+FFFD for anything that could forge a line in a

@@ -37,6 +37,7 @@ test outline {
   "G:; H: a@x"                   => "[ ] [ a@x ]"
   `root, <>, "a@x", <nobody:;>`  => "? ? ? ?"
   "<@a,@b:c@x>, d@x"             => "c@x d@x"
+  "<,@a . b (c),,@[1]:d@x>"      => "d@x"
 }
 
 test "a list whose addresses are in doubt is refused" {
