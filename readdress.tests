@@ -61,6 +61,11 @@ test "groups, comments and local names are written back" {
     == "To: G: ann@new(a), root; (b), H: (c);, (d), I:;\n"
 }
 
+test "a group's encoded name stays apart from its colon" {
+  expect sent("To: =?utf-8?Q?=C3=89quipe?= : ann@old;\n")
+    == "To: =?utf-8?Q?=C3=89quipe?= : ann@new;\n"
+}
+
 test "every address header is rewritten, and a blind one is set apart" {
   field = each(Field.all)
   name = field.header_name()
