@@ -77,3 +77,16 @@ test "a rewritten header has the same entries, names and comments" (
   expect after.quotes_and_comments.filter(text => not text.starts_with("\"y x"))
     == before.quotes_and_comments
 }
+
+// RFC 2047 only lets a reader decode such a word if it has space on both sides.
+test "an encoded word in any name keeps the space around it" {
+  word = "=?utf-8?Q?{"e".repeat(each(1, 63))}?="
+  gap = each(" ", "\t", "\r\n ")
+  name = each("#", "A#", "#A", "##", `"A"#`, "#(c)", "(c)#").replace("#", "{gap}{word}{gap}")
+  entry = each("#<a@old>", "#:;", "#:a@old;", "G:#<a@old>;", "G:;,#:#<a@x>;").replace("#", name)
+  result = rewrite(Table.parse("move old new"), "To: b@old,{entry},c@old\r\n")
+  headers = result.visible.headers.utf8_lossy()
+
+  expect headers.words().filter(found => found == word).size == entry.count(word)
+  expect headers.lines().all(line => line.size <= 76 and not line.is_blank())
+}
