@@ -190,7 +190,8 @@ pub fn spell_entries(entries: [Entry]) -> List<List<u8>> {
       :mailbox(mailbox) => if not entry.is_duplicate() { list.add(mailbox.spelled()) }
       :no_domain(tokens) | :comments(tokens) => list.add(spell(tokens))
       :group_start(name) => {
-        list.add(concat([spell(name), ":"]))
+        // This keeps any gap before the colon, which RFC 2047 needs after an encoded word.
+        list.add(spell(name + [group_colon]))
         list.needs_comma = false
       }
       :group_end(comments) => {
@@ -255,6 +256,7 @@ fn Mailbox.new_tokens(self, new_local: Str) -> List<Token> {
 }
 
 const at_sign = Token { kind: :at_sign, text: "@" }
+const group_colon = Token { kind: :colon, text: ":" }
 
 // Puts `text` in place of all the words, and keeps any comments that are among them.
 fn reworded(tokens: [Token], text: [u8]) -> List<Token> {
@@ -339,7 +341,7 @@ pub spec fn list_text(entries: [Entry]) -> [u8] {
 
   gap: [u8] = if needs_comma(earlier) { ", " } else { " " }
   list_text(earlier) + match last {
-    :group_start(_) => gap + last.text() + ":"
+    :group_start(name) => gap + spelling(name + [group_colon])
     :group_end(tokens) if tokens.any(token => token.kind is :comment) => "; " + last.text()
     :group_end(_) => ";"
     else => gap + last.text()
