@@ -156,6 +156,12 @@ test "a blind copy gives way to a visible one, and lends it nothing" {
   expect result.blind.changes.map(change => change.merged_into) == [some(:cc), none]
 }
 
+test "an address can't forge a line in the list of changes" {
+  change = rewritten("To: \"a\u{2028}b\u{202e}\"@sales.old\n").visible.changes[0]
+  expect change.old_address == "a\u{fffd}b\u{fffd}@sales.old"
+  expect change.new_address == "a\u{fffd}b\u{fffd}@new"
+}
+
 fn listed_name(name: Str) -> Text { rewritten("To: {name} <ann@old>\n").visible.changes[0].name }
 
 test listed_name {
