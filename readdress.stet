@@ -133,6 +133,13 @@ fn join_lines(lines: [List<u8>], ending: Str) -> List<u8> {
 fn change_to(field: Field, entry: Entry) -> Change? {
   claim (result is none) == is_untouched(entry)
 
+  // Changes go to the relay's log, where no sender may forge a line or reverse one.
+  claim if result is some(change) {
+    is_safe_to_log(change.name)
+      and is_safe_to_log(change.old_address)
+      and is_safe_to_log(change.new_address)
+  }
+
   :mailbox(mailbox) = entry else return none
   if not mailbox.has_moved() and mailbox.merged_into is none { return none }
 
@@ -166,6 +173,12 @@ spec fn are_steps(
 }
 
 spec fn is_ending(ending: [u8]) -> Bool { ending == "\n" or ending == "\r\n" }
+
+spec fn is_safe_to_log(text: Str) -> Bool {
+  every code in utf8_chars(text) {
+    code is not 0..=0x1f | 0x7f..=0x9f | 0x200e | 0x200f | 0x2028..=0x202e | 0x2066..=0x2069
+  }
+}
 
 spec fn is_untouched(entry: Entry) -> Bool {
   if entry is :mailbox(mailbox) {
