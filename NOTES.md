@@ -28,4 +28,4 @@
 - These are accepted, though they're obsolete or irregular: source routes (never rewritten), empty entries, `;` between addresses, a group with no `;`, entries with no domain such as `root` (never moved or merged), an unquoted `@` in a name before `<…>` or in a group's name, and punctuation in an encoded word. An unquoted comma in a name ends the entry, so `Lee, Ann <a@x>` is two. A `<` in a group's name, or a mailbox in a source route, is refused.
 - A header is refused if an encoded word opens a quoted string, a comment or a `[` that by RFC 5322 closes beyond an address or its punctuation. Mail readers disagree on who such a header lists.
 - A line that isn't a header, including an mbox `From ` line, and a carriage return with no line feed, refuse the message. So does an address that isn't UTF-8 or has a control character. Names and comments may be in any character set.
-- In the list of changes, names are decoded from UTF-8, ASCII, Latin-1 and Windows-1252, and other encoded words stay as written. Bad bytes and control characters become U+FFFD there.
+- In the list of changes, names are decoded from UTF-8, ASCII, Latin-1 and Windows-1252, and other encoded words stay as written. In its names and addresses, bad bytes, control characters, line separators and direction marks become U+FFFD.

@@ -15,10 +15,11 @@ import ./src/headers { BadHeader, Field, Header, is_one_header, split_headers }
 import ./src/moves { Table }
 import ./src/tokens { is_one_line, unfolded }
 
-// What happened to one mailbox in one header: it moved, or was merged, or both.
+// What happened to one mailbox in one header: it moved, or was merged, or both. Its text has U+FFFD
+// for anything that could forge a line in a log.
 pub data Change {
   field: Field,
-  // Its display name, decoded and safe to log. This is empty if it has none.
+  // Its display name, decoded. This is empty if it has none.
   name: Text = "",
   old_address: Text,
   // This is the same as `old_address` if the mailbox didn't move.
@@ -145,11 +146,16 @@ fn change_to(field: Field, entry: Entry) -> Change? {
 
   Change {
     field,
-    name: mailbox.display_name(),
-    old_address: mailbox.address.spelled(),
-    new_address: mailbox.new_address.spelled(),
+    name: for_log(mailbox.display_name()),
+    old_address: for_log(mailbox.address.spelled()),
+    new_address: for_log(mailbox.new_address.spelled()),
     merged_into: mailbox.merged_into,
   }
+}
+
+fn for_log(text: Str) -> Text {
+  chars = text.replace("\t", " ").char_list()
+  Text.from_chars(chars.map(char => if char.is_unsafe_to_print() { '\u{fffd}' } else { char }))
 }
 
 // Whether the result is what the steps give, each by its own claims.

@@ -49,7 +49,8 @@ fn join_dotted(tokens: [Token]) -> Text fails HeaderFault {
   printable_text(joined)
 }
 
-// Addresses go in the list of changes, and from there to the relay's log.
+// A C program would take an address with a zero byte in it for another, and SMTP allows no
+// controls.
 fn printable_text(take bytes: List<u8>) -> Text fails HeaderFault {
   text = bytes.into_text() else fail :bad_address
   if text.is_empty() or text.has_controls() { fail :bad_address }

@@ -145,14 +145,11 @@ fn is_hop(kinds: [Kind]) -> Bool {
   kinds.is_empty() or (kinds[0] is :at_sign and kinds[1..].all(kind => kind is :atom | :literal))
 }
 
-// Returns the name as a person would read it, with U+FFFD for anything that could forge a line in a
-// log. Encoded words are decoded even inside quotes, where some mailers put them.
+// Returns the name as a person would read it. Encoded words are decoded even inside quotes, where
+// some mailers put them.
 pub fn Mailbox.display_name(self) -> Text {
   runs = @name.split_where(token => token.is_filler()).filter(run => not run.is_empty())
-  name = decode_words(runs.map(run => run.flat_map(token => token.content())).join(" "))
-  Text.from_chars(name.replace("\t", " ")
-    .char_list()
-    .map(char => if char.is_unsafe_to_print() { '\u{fffd}' } else { char }))
+  decode_words(runs.map(run => run.flat_map(token => token.content())).join(" "))
 }
 
 pub fn Mailbox.has_moved(self) -> Bool { @new_address != @address }
