@@ -57,5 +57,17 @@ test fault {
   "move \"x@a b"             => some(BadRule { line: 1, fault: :bad_name })
 }
 
+test "a rule that would silently miss its mailbox is refused" {
+  rule = each(
+    "keep dee@old\u{a0}",
+    "keep \u{200b}dee@old",
+    "keep “dee@old”",
+    "keep *@old",
+    "move a b\u{a0}",
+  )
+  expect fault("move old new\n{rule}") == BadRule { line: 2, fault: :bad_name }
+  expect fault("# Sales\rmove old new\r") == BadRule { line: 1, fault: :not_a_rule }
+}
+
 expect BadRule { line: 2, fault: :bad_name }.message()
   == "line 2: an address or a domain is malformed"
