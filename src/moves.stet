@@ -52,7 +52,8 @@ export fn Table.parse(text: [u8]) -> Table fails BadRule {
 
 // Returns none for a blank line or a comment. No other line is ever skipped.
 fn parse_line(line: [u8]) -> (Source, Rule)? fails RuleFault {
-  claim (succeeds and result is none) == (line.trim() is [] | ['#', ..])
+  claim (succeeds and result is none)
+    == (line.trim() is [] | ['#', ..] and not line.trim().has('\r'))
 
   words = line.trim()
   if words.is_empty() or words.starts_with("#") { return none }

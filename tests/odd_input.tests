@@ -34,3 +34,39 @@ test "however a list is punctuated, an address in angle brackets is moved or the
     }
   }
 }
+
+// What an editor, a spreadsheet or a web page can add to a rule, and a wildcard.
+const strays: List<Char> = "\u{a0}\u{ad}\u{200b}\u{200d}\u{200e}\u{2028}\u{202f}\u{3000}\u{3164}\u{fe0f}\u{feff}“’–，。＠*".char_list()
+
+test "a stray character anywhere in a rule is refused, or changes nothing" {
+  stray = each(strays)
+  rules = "move old new\nkeep dee@old\nmove bo@old rob@new"
+  message = "To: ann@old, dee@old, bo@old\n"
+  for at in 0..=rules.size {
+    moves = Table.parse("{rules[..at]}{stray}{rules[at..]}") catch _ { continue }
+    expect rewrite(moves, message).visible.headers == "To: ann@new, dee@old, rob@new\n"
+  }
+}
+
+test "a rule can name a mailbox in any script" {
+  name = each(
+    "zoë",
+    "zoe\u{308}",
+    "почта",
+    "例え",
+    "संपर्क",
+    "بريد٣",
+    "col·legi",
+    "ア・イ",
+    "נ\u{05f4}ך",
+    "نامه\u{200c}ای",
+  )
+  moves = Table.parse("move {name}@{name}.old {name}.new")
+  expect rewrite(moves, "To: {name}@{name}.old\n").visible.headers == "To: {name}@{name}.new\n"
+}
+
+test "a rule can name any odd local part by quoting it" {
+  local = each("*", "o’neil", "a\u{a0}")
+  moves = Table.parse("move \"{local}\"@old new")
+  expect rewrite(moves, "To: {local}@old\n").visible.headers == "To: {local}@new\n"
+}
