@@ -19,7 +19,8 @@
 - The address headers are From, Sender, Reply-To, To, Cc, Bcc, their Resent- forms, Mail-Followup-To, Mail-Reply-To and Disposition-Notification-To. Any other, including Return-Path, is copied byte for byte.
 - Addresses match whatever their ASCII case, quoting, comments or final dot. Other letters must match exactly, so an international domain needs rules for both its Unicode and its `xn--` form.
 - A move to a domain keeps the local part as it's written. If two departments each have an `ann`, give one a rule of her own, or they become one mailbox.
-- The table is refused if it has different rules for one source, or moves a whole domain to one mailbox.
+- The table is refused if it has different rules for one source, or moves a whole domain to one mailbox, or has a carriage return inside a line.
+- A name in the table is refused if it has a `*`, or a space, an invisible character, punctuation or a symbol from outside ASCII, apart from the few that some languages spell with. A local part that really has one can be quoted.
 - To, Cc and Bcc are merged together, and preferred in that order. Among equals the first stays. Any other header is merged only within itself.
 - The entry that stays keeps its own name and comments, and gets none from those that go.
 - A header that merging empties is dropped. An emptied group stays, as `Team:;`.

@@ -1,5 +1,7 @@
 // The table of moves and exceptions, and where it sends each address.
 
+import unicode
+
 import ./address { Address, MailboxKey, domain_key, parse_domain }
 import ./faults { HeaderFault }
 import ./tokens { Token, find_kind, tokenize }
@@ -56,6 +58,9 @@ fn parse_line(line: [u8]) -> (Source, Rule)? fails RuleFault {
     == (line.trim() is [] | ['#', ..] and not line.trim().has('\r'))
 
   words = line.trim()
+
+  // An editor may show that as the end of a comment, with a rule on the next line.
+  if words.has('\r') { fail :not_a_rule }
   if words.is_empty() or words.starts_with("#") { return none }
 
   (place, rule) = parse_rule(words) catch HeaderFault(_) { fail RuleFault.bad_name }
@@ -95,10 +100,44 @@ fn parse_rule(line: [u8]) -> (Place, Rule) {
 }
 
 fn parse_place(tokens: [Token]) -> Place fails HeaderFault {
+  // A local part that really has such a character can be quoted.
+  if tokens.any(token => token.kind is :atom and has_stray_char(token.text.utf8_lossy())) {
+    fail :bad_address
+  }
+
   at = find_kind(tokens, :at_sign) else return :domain(host_name(parse_domain(tokens)))
 
   address = Address.parse(tokens[..at], tokens[at + 1..])
   :mailbox(Address { local: address.local, domain: host_name(address.domain) })
+}
+
+// Looks for a wildcard, or for what gets pasted along with a name, such as a no-break space or a
+// curly quote. The rule would look right, and match nobody.
+fn has_stray_char(name: Str) -> Bool {
+  var follows_non_ascii = false
+  for char in name.chars {
+    is_ascii = Int(char) < 128
+    is_stray = match char {
+      '*' => true
+      '\u{200c}' | '\u{200d}' => not follows_non_ascii  // Some scripts spell with these joiners.
+      else => not is_ascii and not is_international_letter(char)
+    }
+
+    if is_stray { return true }
+    follows_non_ascii = not is_ascii
+  }
+
+  false
+}
+
+// RFC 5892 lets a domain have these, though Unicode calls them punctuation or symbols.
+const signs_in_words: List<Char> =
+  "\u{b7}\u{375}\u{5f3}\u{5f4}\u{6fd}\u{6fe}\u{f0b}\u{30fb}".char_list()
+
+// This counts accents and digits as letters.
+fn is_international_letter(char: Char) -> Bool {
+  is_visible = unicode.is_printable(char) and not unicode.is_default_ignorable(char)
+  is_visible and (signs_in_words.has(char) or not unicode.is_punctuation_or_symbol(char))
 }
 
 // The table is held to more than a header is, so that "*.old.example" is an error, and not a rule
