@@ -38,13 +38,13 @@ test "however a list is punctuated, an address in angle brackets is moved or the
 // What an editor, a spreadsheet or a web page can add to a rule, and a wildcard.
 const strays: List<Char> = "\u{a0}\u{ad}\u{200b}\u{200d}\u{200e}\u{2028}\u{202f}\u{3000}\u{3164}\u{fe0f}\u{feff}“’–，。＠*".char_list()
 
-test "a stray character anywhere in a rule is refused, or changes nothing" {
+test "a stray character anywhere in a rule is refused" {
   stray = each(strays)
   rules = "move old new\nkeep dee@old\nmove bo@old rob@new"
-  message = "To: ann@old, dee@old, bo@old\n"
+  expect Table.parse(rules) succeeds
   for at in 0..=rules.size {
-    moves = Table.parse("{rules[..at]}{stray}{rules[at..]}") catch _ { continue }
-    expect rewrite(moves, message).visible.headers == "To: ann@new, dee@old, rob@new\n"
+    line = 1 + rules[..at].count("\n")
+    expect Table.parse("{rules[..at]}{stray}{rules[at..]}") fails bad and bad.line == line
   }
 }
 
