@@ -95,8 +95,14 @@ test "a long header is folded with its own line ending, whether or not anyone mo
     == "To: a{local}@new,{newline} b{local}@new{newline}"
 }
 
+test "a header with a blank line is folded again, though nobody moved" {
+  expect sent("To: a@x,\n \n b@x\n") == "To: a@x, b@x\n"
+}
+
 test "a last header is given the line ending that it lacks" {
   expect sent("To: ann@old") == "To: ann@new\r\n"
+  expect sent("From: a@x\nTo: b@x,\r\n c@x") == "From: a@x\nTo: b@x,\r\n c@x\r\n"
+  expect sent("To: b@x,\n c@x") == "To: b@x,\n c@x\n"
   expect sent("Bcc: a@x\r\nFrom: a@x\nTo: cy@old") == "From: a@x\nTo: cy@old\n"
 }
 
@@ -160,6 +166,10 @@ test "an address can't forge a line in the list of changes" {
   change = rewritten("To: \"a\u{2028}b\u{202e}\"@sales.old\n").visible.changes[0]
   expect change.old_address == "a\u{fffd}b\u{fffd}@sales.old"
   expect change.new_address == "a\u{fffd}b\u{fffd}@new"
+}
+
+test "a source route is no part of the listed name" {
+  expect rewritten("To: Ann <@relay:ann@old>\n").visible.changes[0].name == "Ann"
 }
 
 fn listed_name(name: Str) -> Text { rewritten("To: {name} <ann@old>\n").visible.changes[0].name }

@@ -8,6 +8,7 @@ test decode_words {
   "=?UTF-8?b?Wm/Dqw==?="                 => "Zoë"
   "=?utf-8*en?q?Zo=c3?= =?utf-8?q?=ab?=" => "Zoë"
   "=?windows-1252?Q?=80_O=92Neil_=9F?="  => "€ O’Neil Ÿ"
+  "=?US-ASCII?Q?a?= =?utf8?Q?b?="        => "ab"
   "=?utf-8?Q?=FF?="                      => "\u{fffd}"
 }
 

@@ -44,7 +44,7 @@ test "a list whose addresses are in doubt is refused" {
   expect outline("A <a@x, b@x") fails :unclosed_bracket
   expect outline(each("a@x>", "<a@x> <b@x>", "<a@x> b@x", "> <a@x")) fails :unexpected_character
   expect outline(
-    each("a@x b@x", "Ann a@x", "<a@x, b@x>", "<mailto:a@x>", "a@", "@x")
+    each("a@x b@x", "Ann a@x", "<a@x, b@x>", "<mailto:a@x>", "<:a@x>", "a@", "@x")
   ) fails :bad_address
   expect outline("G: H: a@x;;") fails :nested_group
 }

@@ -24,6 +24,12 @@ test "a long word gets a line of its own, up to 998 bytes" {
   expect folded([word(998)]) fails :cannot_fold
 }
 
+test "a run of spaces never gets a line to itself" {
+  item =
+    "{word(each(1, 72, 75, 80))}{each(" ", "\t").repeat(each(2, 80, 200))}{word(each(1, 75, 80))}"
+  expect folded([item]).all(line => not line.is_blank())
+}
+
 test "a header is well folded if no line is long or blank" {
   newline = each("\n", "\r\n")
   expect is_well_folded("To: {word(74)}{newline} y{newline}")

@@ -44,6 +44,8 @@ fn fault(rules: Str) -> BadRule? {
 
 test fault {
   ""                         => none
+  "move old-1_a b2-c"        => none
+  "keep x@a!b"               => some(BadRule { line: 1, fault: :bad_name })
   "move a b\nmove A b"       => none
   "move a b\n\nmove A. c"    => some(BadRule { line: 3, fault: :conflict })
   "move x@a b\nkeep \"X\"@a" => some(BadRule { line: 2, fault: :conflict })

@@ -5,6 +5,10 @@ test "a mailbox is split at its punctuation" {
     == [:atom, :space, :open_angle, :atom, :at_sign, :atom, :close_angle, :comma]
 }
 
+test "an atom may have each sign that RFC 5322 allows" {
+  expect kinds("a!#$%&'*+-/=?^_`\{|}~9") == [:atom]
+}
+
 test "what's quoted, commented or encoded is one token" {
   expect kinds(`"a@b, \" (c"`) == [:quoted]
   expect kinds(`"ends in \\"a`) == [:quoted, :atom]
