@@ -65,6 +65,7 @@ fn unbreakable_parts(text: [u8]) -> List<[u8]> {
 
   var parts = List<[u8]>(), start = 0, is_escaped = false, follows_word = false
   for at, byte in text {
+    // The part in hand is one word so far, as each finished one is.
     invariant is_one_word(text[start..at])
       and every part in parts { is_one_word(part) and part.size <= text.size }
     invariant if at == 0 { not follows_word } else { start < at }

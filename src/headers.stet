@@ -150,6 +150,7 @@ pub proof fn there_is_one_way_to_split(given: [Header], found: [Header], rest: [
     spec other = found[0].text
     prove one == all[..one.size] and other == all[..other.size]
 
+    // If anything follows the first header that was found, a new header starts there.
     prove if other.size < all.size {
       all[other.size - 1] == '\n' and all[other.size] is not ' ' | '\t'
     }
