@@ -1,14 +1,7 @@
 # Notes
 
 ## Open questions
-- **Should duplicates that no move caused be merged too?** The spec speaks of "the duplicates that result", so they're left. Entries are merged only if at least one of them has just moved.
-- **Who strips Bcc?** The relay keeps delivery, so it needs the Bcc headers, but they mustn't be sent by accident. They come back in a part of their own, and so do the changes to them.
 - **Is `ann+news@` Ann's mailbox?** That depends on the mail system, so it counts as another mailbox. A rule for `ann@` doesn't cover it, and the rule for its domain does.
-- **Do moves chain?** No. With rules from a to b and from b to c, an address at a goes to b. Following on could hand one person's mail to another when a name is reused.
-- **Should Resent-To, Resent-Cc and Resent-Bcc be merged with each other?** A message may have been resent several times, and nothing reliably says which headers belong together. A wrong guess would lose a recipient, so each is merged only within itself.
-- **Should a name that could be a recipient be refused?** `ann@old Bob <bob@x>` is read as Bob alone, and so is `=?a?Q?x@y,ann@old,?= <bob@x>`. Ann isn't moved, though some readers would list her. Real mailers write names of both shapes, so refusing them would refuse their mail.
-- **Should a move be refused if its result looks like an encoded word?** `=?a?Q?x@bücher(?=)` becomes `=?a?Q?x@new(?=)`. That's right by RFC 5322, so it's sent, but a lenient reader misreads it, and this library would refuse it on a second pass.
-- **Should the entry that stays be tidied?** It's kept as written, so `ann@new., ann@old` leaves just `ann@new.`, whose final dot strict readers reject. Tidying it would rewrite an address that no rule names.
 
 ## Rules that must always hold
 1. **Only real addresses change.** Text that looks like an address in a name or a comment is never rewritten.
@@ -20,16 +13,21 @@
 
 ## Other rules
 - The address headers are From, Sender, Reply-To, To, Cc, Bcc, their Resent- forms, Mail-Followup-To, Mail-Reply-To and Disposition-Notification-To. Any other, including Return-Path, is copied byte for byte.
+- Bcc and Resent-Bcc come back in a part of their own, and so do the changes to them. The relay needs them for delivery, but mustn't send them by accident.
 - Addresses match whatever their ASCII case, quoting, comments or final dot. Other letters must match exactly, so an international domain needs rules for both its Unicode and its `xn--` form.
 - A move to a domain keeps the local part as it's written. If two departments each have an `ann`, give one a rule of her own, or they become one mailbox.
+- Moves don't chain. With rules from a to b and from b to c, an address at a goes to b.
+- A move is made even if its result looks like an encoded word, as when `=?a?Q?x@bücher(?=)` becomes `=?a?Q?x@new(?=)`. A lenient reader misreads that, and this library would refuse it on a second pass.
 - The table is refused if it has different rules for one source, or moves a whole domain to one mailbox, or has a carriage return inside a line.
 - A name in the table is refused if it has a `*`, or a space, an invisible character, punctuation or a symbol from outside ASCII, apart from the few that some languages spell with. A local part that really has one can be quoted.
-- To, Cc and Bcc are merged together, and preferred in that order. Among equals the first stays. Any other header is merged only within itself.
-- The entry that stays keeps its own name and comments, and gets none from those that go.
+- Only the duplicates that a move causes are merged, so at least one of the entries must just have moved.
+- To, Cc and Bcc are merged together, and preferred in that order. Among equals the first stays. Any other header, including each Resent- header, is merged only within itself.
+- The entry that stays is kept as written, apart from its own move, so `ann@new., ann@old` leaves just `ann@new.`. It keeps its own name and comments, and gets none from those that go.
 - A header that merging empties is dropped. An emptied group stays, as `Team:;`.
 - An address header with no changes is copied byte for byte, unless it has a blank line or one over 78 bytes. Any other is folded at 76, with one space between tokens. A longer word, with the spaces before it, gets a line of its own, and one that can't fit in 998 bytes is refused.
 - A header keeps its own line ending, CRLF or LF. A last header that has none is given the first visible header's, or else CRLF.
 - These are accepted, though they're obsolete or irregular: source routes (never rewritten), empty entries, `;` between addresses, a group with no `;`, entries with no domain such as `root` (never moved or merged), an unquoted `@` in a name before `<…>` or in a group's name, and punctuation in an encoded word. An unquoted comma in a name ends the entry, so `Lee, Ann <a@x>` is two. A `<` in a group's name, or a mailbox in a source route, is refused.
+- A name that could be a recipient is read as a name. `ann@old Bob <bob@x>` is Bob alone, and so is `=?a?Q?x@y,ann@old,?= <bob@x>`, so Ann isn't moved.
 - A header is refused if an encoded word opens a quoted string, a comment or a `[` that by RFC 5322 closes beyond an address or its punctuation. Mail readers disagree on who such a header lists.
 - A line that isn't a header, including an mbox `From ` line, and a carriage return with no line feed, refuse the message. So does an address that isn't UTF-8, has an empty local part (`""@x`), or has a control character, even a quoted tab. White space in a `[…]` domain is ignored. Names and comments may be in any character set.
 - In the list of changes, names are decoded from UTF-8, ASCII, Latin-1 and Windows-1252, and other encoded words stay as written. In its names and addresses, bad bytes, control characters, line separators and direction marks become U+FFFD.
