@@ -33,8 +33,8 @@ test "moves don't chain" {
   expect destination("move a b\nmove b c\nmove c a", "ann", "a") == "ann@b"
 }
 
-test "a tagged address is a mailbox of its own" {
-  expect destination("move old new\nkeep ann@old", "ann+news", "old") == "ann+news@new"
+test "a tagged address follows its owner's rule, ahead of its domain's" {
+  expect destination("move old new\nkeep ann@old", "ann+news", "old") == "ann+news@old"
 }
 
 fn fault(rules: Str) -> BadRule? {
