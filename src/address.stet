@@ -76,6 +76,15 @@ pub proof fn keys_tell_mailboxes_apart(one: Address, other: Address) {
       and without_final_dot(one.domain).equals_no_case_ascii(without_final_dot(other.domain)))
 }
 
+// Whether this is `owner` with `tag` added.
+pub spec fn Address.is_tagged_as(self, owner: Address, tag: Text) -> Bool {
+  @local == owner.local + tag
+    and @domain == owner.domain
+    and not owner.local.is_empty()
+    and not owner.local.has('+')
+    and tag.starts_with("+")
+}
+
 spec fn without_final_dot(domain: [u8]) -> [u8] {
   if domain.last() == '.' { domain[..domain.size - 1] } else { domain }
 }

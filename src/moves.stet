@@ -16,6 +16,8 @@ type Source = domain(Text) | mailbox(MailboxKey)
 
 // A table of moves and exceptions. It never changes, so any number of threads may use it at once.
 pub type Table { mailboxes: Map<MailboxKey, Rule> = Map(), domains: Map<Text, Rule> = Map() }
+  // A domain's rule never changes a local part, so it can't drop a tag.
+  claim every _, rule in @domains { rule is not :to_mailbox(_) }
 
 pub table RuleFault | message: Str {
   not_a_rule        | "expected \"move SOURCE TARGET\" or \"keep SOURCE\""
@@ -73,6 +75,7 @@ fn parse_line(line: [u8]) -> (Source, Rule)? fails RuleFault {
 }
 
 fn Table.add(edit self, source: Source, rule: Rule) fails RuleFault {
+  proved require source is :mailbox(_) or rule is not :to_mailbox(_)
   claim succeeds == ((old self).rule_for(source) is none or (old self).rule_for(source) == rule)
   claim if succeeds { @rule_for(source) == rule }
   claim every other: Source {
@@ -226,6 +229,15 @@ spec fn are_acceptable(lines: [[u8]]) -> Bool {
       }
     }
   }
+}
+
+// **A tagged address follows its owner,** unless it has a rule of its own. Its mail goes wherever
+// the owner's does, by any rule or none, and still has its tag.
+pub proof fn tags_follow_their_owner(moves: Table, address: Address, owner: Address, tag: Text) {
+  require address.is_tagged_as(owner, tag) and moves.rule_for(:mailbox(address.key())) is none
+
+  claim moves.new_address(address).local == moves.new_address(owner).local + tag
+  claim moves.new_address(address).domain == moves.new_address(owner).domain
 }
 
 // **The order of a table's lines makes no difference,** and nor does repeating one.

@@ -6,16 +6,23 @@ import ../src/headers { Field }
 import ../src/moves { BadRule, RuleFault, Table }
 
 // There are few people, so that they often meet.
-table Person   | address: Str {
-  ann_old      | "ann@old"
-  ann_in_sales | "ANN@Sales"
-  al_in_sales  | "al@sales"
-  ann_new      | "ann@NEW"
-  bo_in_sales  | "bo@sales"
-  bo_new       | "bo@new"
-  bo_old       | "bo@old"
-  dee_in_sales | "dee@sales"
-  dee_new      | "dee@new"
+table Person        | address: Str {
+  ann_old           | "ann@old"
+  ann_in_sales      | "ANN@Sales"
+  al_in_sales       | "al@sales"
+  ann_new           | "ann@NEW"
+  bo_in_sales       | "bo@sales"
+  bo_new            | "bo@new"
+  bo_old            | "bo@old"
+  dee_in_sales      | "dee@sales"
+  dee_new           | "dee@new"
+  ann_x_old         | "ann+X@old"
+  ann_x_y_old       | "Ann+x+y@old"
+  ann_x_new         | "ann+x@new"
+  al_x_in_sales     | "al+x@sales"
+  dee_plus_in_sales | "dee+@sales"
+  plus_x_old        | "+x@old"
+  plus_x_y_old      | "+x+y@old"
 }
 
 // What a rule can name.
@@ -29,6 +36,9 @@ table Place       | text: Str {
   al_in_sales     | "al@sales"
   bo_new          | "bo@new"
   dee_in_sales    | "dee@sales"
+  ann_x_old       | "ann+x@old"
+  ann_x_new       | "ann+x@new"
+  plus_x_old      | "+x@old"
 }
 
 // A rule with no target keeps its source.
@@ -69,12 +79,23 @@ fn acceptable(rules: [Rule]) -> List<Rule> {
 }
 
 fn Person.after(self, rules: [Rule]) -> Text {
-  (local, domain) = @address.cut('@')
-  own_rule = rules.first_where(rule => rule.source.text.equals_no_case_ascii(@address))
-  domain_rule = rules.first_where(rule => rule.source.text.equals_no_case_ascii(domain else ""))
-  target = (own_rule else domain_rule)?.target else return @address
-  moved = if target.text.has('@') { "{target.text}" } else { "{local}@{target.text}" }
+  [local, domain] = @address.split('@').list() else panic("an address has two halves")
+  owner = if local.starts_with("+") { local } else { local.cut('+').0 }
+  own_rule = rule_for(rules, @address)
+  rule = own_rule else rule_for(rules, "{owner}@{domain}") else rule_for(rules, domain)
+  target = rule?.target else return @address
+  tag = if own_rule is none { local.trim_prefix(owner) } else { "" }
+  moved = if target.text.has('@') {
+    target.text.replace("@", "{tag}@")
+  } else {
+    "{local}@{target.text}"
+  }
+
   if moved.equals_no_case_ascii(@address) { @address } else { moved }
+}
+
+fn rule_for(rules: [Rule], source: Str) -> Rule? {
+  rules.first_where(rule => rule.source.text.equals_no_case_ascii(source))
 }
 
 // What's written around an address.
@@ -260,6 +281,18 @@ test "every pair of headers is merged or kept apart as in the model" {
       ])
     }
   }
+}
+
+test "an address's rule, its owner's and its domain's apply as in the model, whichever are there" {
+  var rules = List<Rule>()
+  for source in [Place.ann_x_old, :ann_old, :plus_x_old, :old_domain] {
+    if each(false, true) { continue }
+    target: Place? = each(none, some(:sales_domain), some(:bo_new), some(:ann_x_new))
+    rules.push(Rule { source, target })
+  }
+
+  people = Person.all.filter(person => person.address.ends_with("@old"))
+  expect_as_modeled(people.map(person => plain_line(:to, [person])), acceptable(rules))
 }
 
 test "a header that has only a bystander left is kept, unless that's a comment" {

@@ -1,6 +1,7 @@
 // The proofs show what's written, and stop short of how it's read. So this reads it back.
 
 import ../readdress { rewrite }
+import ../src/address { Address }
 import ../src/entries { parse_entries }
 import ../src/headers { split_headers }
 import ../src/moves { Table }
@@ -76,6 +77,37 @@ test "a rewritten header has the same entries, names and comments" (
   // The only quoted strings that a rewrite adds are the new local parts.
   expect after.quotes_and_comments.filter(text => not text.starts_with("\"y x"))
     == before.quotes_and_comments
+}
+
+const tag_scraps: List<Text> = [
+  "A",
+  "ë",
+  "+",
+  ".",
+  " ",
+  "@old",
+  ",",
+  "\"",
+  "\\",
+  "(",
+  "<",
+  "=?x?Q?",
+  "?=",
+  "x".repeat(70),
+]
+
+type TagScrap = Int where 0 <= it < 14
+type TagScraps = List<TagScrap> where it.size <= 6
+
+test "whatever is in a tag, it's read back after its owner's new name" (picks: TagScraps) {
+  tag = "+" + picks.map(pick => tag_scraps[pick]).join("")
+  escaped = tag.replace(`\`, `\\`).replace(`"`, `\"`)
+  (target, name) = each(("rob", "rob"), ("desk+it", "desk+it"), (`"r \"b"`, `r "b`))
+  result = rewrite(Table.parse("move bob@old {target}@new"), "To: \"bob{escaped}\"@old\n")
+  tokens = tokenize(split_headers(result.visible.headers).0[0].value)
+
+  expect parse_entries(tokens) is [:mailbox(mailbox)]
+    and mailbox.address == Address { local: "{name}{tag}", domain: "new" }
 }
 
 // RFC 2047 only lets a reader decode such a word if it has space on both sides.
