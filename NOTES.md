@@ -1,21 +1,25 @@
 # Notes
 
 ## Open questions
-- **Is `ann+news@` Ann's mailbox?** That depends on the mail system, so it counts as another mailbox. A rule for `ann@` doesn't cover it, and the rule for its domain does.
+None.
 
 ## Rules that must always hold
 1. **Only real addresses change.** Text that looks like an address in a name or a comment is never rewritten.
-2. **A mailbox's own rule wins.** It beats the rule for its domain, and an address with no rule stays.
+2. **A mailbox's own rule wins.** It beats the rule for its domain, and an address with no rule stays. It covers the mailbox's tagged addresses too, ahead of their domain's rule, unless the tagged address has a rule of its own.
 3. **Nobody is lost.** Everyone who was listed is still listed, at the address that the table gives, and nobody is added.
 4. **A move lists nobody twice,** and the direct recipient is kept over the copied one.
 5. **A blind copy is never revealed.** The visible headers, and their list of changes, are just what they would be with no Bcc. (A malformed Bcc refuses the whole message.)
 6. **Address headers come back properly folded,** and folding never changes what they say.
+7. **A move never drops or changes a tag,** unless its rule names that very address. An address with no tag goes by its own rule or its domain's, and no other.
 
 ## Other rules
 - The address headers are From, Sender, Reply-To, To, Cc, Bcc, their Resent- forms, Mail-Followup-To, Mail-Reply-To and Disposition-Notification-To. Any other, including Return-Path, is copied byte for byte.
 - Bcc and Resent-Bcc come back in a part of their own, and so do the changes to them. The relay needs them for delivery, but mustn't send them by accident.
 - Addresses match whatever their ASCII case, quoting, comments or final dot. Other letters must match exactly, so an international domain needs rules for both its Unicode and its `xn--` form.
-- A move to a domain keeps the local part as it's written. If two departments each have an `ann`, give one a rule of her own, or they become one mailbox.
+- A tag is found however the local part is quoted, and may be just the `+`. Its owner is at the same domain, and never has a tag itself, so a rule for `bob+fax@` doesn't cover `bob+fax+2@`.
+- Under its owner's rule, `keep` leaves a tagged address as written. A move to a mailbox adds the tag in its own case, with quotes if it needs them, even if the target has a `+` already: `help+42@` becomes `desk+it+42@`.
+- Tags count in merging, so `ann@`, `ann+a@` and `ann+b@` are three recipients. The list of changes gives both addresses with their tags.
+- A move to a domain keeps the whole local part as it's written. If two departments each have an `ann`, give one a rule of her own, or they become one mailbox.
 - Moves don't chain. With rules from a to b and from b to c, an address at a goes to b.
 - A move is made even if its result looks like an encoded word, as when `=?a?Q?x@bücher(?=)` becomes `=?a?Q?x@new(?=)`. A lenient reader misreads that, and this library would refuse it on a second pass.
 - The table is refused if it has different rules for one source, or moves a whole domain to one mailbox, or has a carriage return inside a line.

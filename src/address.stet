@@ -17,6 +17,17 @@ pub fn Address.key(self) -> MailboxKey {
 
 pub fn domain_key(domain: Str) -> Text { domain.trim_suffix(".").lower_ascii() }
 
+// Splits ann+news@x into its owner, ann@x, and its tag, "+news".
+pub fn Address.split_tag(self) -> (Address, Text)? {
+  // A local part that begins with "+" has no tag, since it would have no owner.
+  claim (result is not none) == (@local.has('+') and not @local.starts_with("+"))
+  claim if result is some((owner, tag)) { @is_tagged_as(owner, tag) }
+
+  (name, rest) = @local.cut('+')
+  if name.is_empty() { return none }
+  (Address { local: name, domain: @domain }, "+{try rest}")
+}
+
 // Reads the tokens on each side of an "@".
 pub fn Address.parse(local: [Token], domain: [Token]) -> Address fails HeaderFault {
   Address { local: join_dotted(local), domain: parse_domain(domain) }

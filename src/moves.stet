@@ -170,9 +170,12 @@ fn Table.destination(self, address: Address) -> Address {
   spec own_rule = @rule_for(:mailbox(address.key()))
   spec domain_rule = @rule_for(:domain(address.key().domain))
 
-  // **A mailbox's own rule wins.**
+  // **A mailbox's own rule wins.** Then comes its owner's, if it has a tag, and then its domain's.
   claim if own_rule is some(rule) {
     result == rule.apply(address)
+  } else if address.split_tag() is some((owner, tag))
+      and @rule_for(:mailbox(owner.key())) is some(rule) {
+    result.local == rule.apply(owner).local + tag and result.domain == rule.apply(owner).domain
   } else if domain_rule is some(rule) {
     result == rule.apply(address)
   } else {
@@ -183,7 +186,13 @@ fn Table.destination(self, address: Address) -> Address {
   claim if own_rule is some(:keep) { result == address }
 
   key = address.key()
-  rule = (@mailboxes.get(key) else @domains.get(key.domain)) else return address
+  if @mailboxes.get(key) is some(rule) { return rule.apply(address) }
+  if address.split_tag() is some((owner, tag)) and @mailboxes.get(owner.key()) is some(rule) {
+    moved = rule.apply(owner)
+    return Address { ..moved, local: moved.local + tag }
+  }
+
+  rule = @domains.get(key.domain) else return address
   rule.apply(address)
 }
 
