@@ -1,4 +1,4 @@
-"""Runs the built C caller on the example, and on input that it has to refuse."""
+"""Runs the built C caller on the example, on input that it has to refuse, and with outputs that fail."""
 
 import subprocess
 import tempfile
@@ -6,8 +6,9 @@ import unittest
 from pathlib import Path
 
 
-def run_filter(message, *arguments):
-    return subprocess.run(["dist/filter", *arguments], input=message, capture_output=True, timeout=60)
+def run_filter(message, *arguments, **options):
+    options = {"stdout": subprocess.PIPE, "stderr": subprocess.PIPE, **options}
+    return subprocess.run(["dist/filter", *arguments], input=message, timeout=60, **options)
 
 
 class FilterTest(unittest.TestCase):
@@ -48,3 +49,9 @@ class FilterTest(unittest.TestCase):
         for arguments in [[], ["examples/missing.txt"], ["examples/message.eml"]]:
             result = run_filter(b"", *arguments)
             self.assertEqual((result.returncode, result.stdout), (2, b""))
+
+    def test_a_lost_log_is_trouble_only_if_there_was_something_to_log(self):
+        for message, status in [(b"To: bob@old.example\n", 2), (b"To: zed@else.example\n", 0)]:
+            with open("/dev/full", "wb") as full:
+                result = run_filter(message, "examples/moves.txt", stderr=full)
+            self.assertEqual(result.returncode, status, message)
