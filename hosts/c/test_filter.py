@@ -1,5 +1,7 @@
 """Runs the built C caller on the example, on input that it has to refuse, and with outputs that fail."""
 
+import os
+import resource
 import subprocess
 import tempfile
 import unittest
@@ -54,4 +56,35 @@ class FilterTest(unittest.TestCase):
         for message, status in [(b"To: bob@old.example\n", 2), (b"To: zed@else.example\n", 0)]:
             with open("/dev/full", "wb") as full:
                 result = run_filter(message, "examples/moves.txt", stderr=full)
+            self.assertEqual(result.returncode, status, message)
+
+
+def run_with_room(message, output, room):
+    """Sends one output to a file that takes only `room` bytes. Returns the status and its bytes."""
+    with tempfile.NamedTemporaryFile() as file:
+        result = run_filter(
+            message,
+            "examples/moves.txt",
+            file.name if output == "blind" else os.devnull,
+            preexec_fn=lambda: resource.setrlimit(resource.RLIMIT_FSIZE, (room, room)),
+            restore_signals=False,  # Python ignores SIGXFSZ, so the write fails as on a full disk.
+            **({} if output == "blind" else {output: file}),
+        )
+        return result.returncode, Path(file.name).read_bytes()
+
+
+class LostOutputTest(unittest.TestCase):
+    def test_it_succeeds_only_if_every_byte_of_every_output_was_written(self):
+        message = Path("examples/message.eml").read_bytes()
+        for output in ["stdout", "stderr", "blind"]:
+            with self.subTest(output):
+                _, whole = run_with_room(message, output, 1 << 20)
+                self.assertTrue(whole)
+                for room in range(len(whole) + 1):
+                    status = 0 if room == len(whole) else 2
+                    self.assertEqual(run_with_room(message, output, room), (status, whole[:room]))
+
+    def test_a_closed_log_is_lost_too(self):
+        for message, status in [(b"To: bob@old.example\n", 2), (b"To: zed@else.example\n", 0)]:
+            result = run_filter(message, "examples/moves.txt", preexec_fn=lambda: os.close(2))
             self.assertEqual(result.returncode, status, message)
