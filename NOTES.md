@@ -35,3 +35,4 @@ None.
 - A header is refused if an encoded word opens a quoted string, a comment or a `[` that by RFC 5322 closes beyond an address or its punctuation. Mail readers disagree on who such a header lists.
 - A line that isn't a header, including an mbox `From ` line, and a carriage return with no line feed, refuse the message. So does an address that isn't UTF-8, has an empty local part (`""@x`), or has a control character, even a quoted tab. White space in a `[…]` domain is ignored. Names and comments may be in any character set.
 - In the list of changes, names are decoded from UTF-8, ASCII, Latin-1 and Windows-1252, and other encoded words stay as written. In its names and addresses, bad bytes, control characters, line separators and direction marks become U+FFFD.
+- When the sample filter's log is lost, it has still written the message, so its caller has to go by the exit code. With nothing to log it exits with 0, and a refused message gives 1, whatever the state of the log.

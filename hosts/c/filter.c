@@ -1,7 +1,8 @@
 // A small caller: filter TABLE [BLIND_FILE] < MESSAGE
 //
 // It writes the message to send on standard output, and logs its changes on standard error. The Bcc
-// headers and their changes go only to BLIND_FILE, if that's given.
+// headers and their changes go only to BLIND_FILE, if that's given. It exits with 2 if any of that
+// can't be written.
 #include "readdress.h"
 
 #include <stdio.h>
@@ -78,6 +79,9 @@ static int filter(const readdress_Table *table, readdress_Bytes message, const c
   write_part(&result.ok.visible, stdout, stderr);
   fwrite(message.data + size_read, 1, message.size - size_read, stdout);
   finish_writing(stdout, "standard output");
+
+  // The log stays open, since `die` writes to it.
+  if (fflush(stderr) != 0 || ferror(stderr)) die("standard error");
 
   readdress_drop_Rewritten(&result.ok);
   return EXIT_SUCCESS;
