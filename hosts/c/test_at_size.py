@@ -60,6 +60,15 @@ class SizeTest(unittest.TestCase):
         self.assertTrue(result.replace("\n ", " ") == f"To: {', '.join(new)}\n")
         self.assertLessEqual(max(map(len, result.splitlines())), 76)
 
+    def test_many_tagged_recipients(self):
+        numbers = range(100_000)
+        old = [f"u{number}+t{number}@old.example" for number in numbers]
+        new = [f"v{number}+t{number}@new.example" for number in numbers]
+        rules = "".join(f"move u{number}@old.example v{number}@new.example\n" for number in numbers)
+        result = rewrite(f"To: {','.join(old)}\nCc: {','.join(new)}\n", rules)
+
+        self.assertTrue(result.replace("\n ", " ") == f"To: {', '.join(new)}\n")
+
     def test_many_headers(self):
         self.assertEqual(rewrite("To: a@old.example\n" * 200_000), "To: a@new.example\n")
 
