@@ -11,6 +11,9 @@ None.
 5. **A blind copy is never revealed.** The visible headers, and their list of changes, are just what they would be with no Bcc. (A malformed Bcc refuses the whole message.)
 6. **Address headers come back properly folded,** and folding never changes what they say.
 7. **A move never drops or changes a tag,** unless its rule names that very address. An address with no tag goes by its own rule or its domain's, and no other.
+8. **The envelope loses nobody.** Every recipient is either refused or served by exactly one delivery, at the mailbox that the table would give it in a header. Every delivery serves somebody.
+9. **A move never causes two deliveries to one mailbox.**
+10. **The envelope has no effect on the headers** or their changes. It names the blind recipients, so no reason for a refusal quotes an address, and the sample filter writes its addresses only to OUT.
 
 ## Other rules
 - The address headers are From, Sender, Reply-To, To, Cc, Bcc, their Resent- forms, Mail-Followup-To, Mail-Reply-To and Disposition-Notification-To. Any other, including Return-Path, is copied byte for byte.
@@ -36,3 +39,8 @@ None.
 - A line that isn't a header, including an mbox `From ` line, and a carriage return with no line feed, refuse the message. So does an address that isn't UTF-8, has an empty local part (`""@x`), or has a control character, even a quoted tab. White space in a `[…]` domain is ignored. Names and comments may be in any character set.
 - In the list of changes, names are decoded from UTF-8, ASCII, Latin-1 and Windows-1252, and other encoded words stay as written. In its names and addresses, bad bytes, control characters, line separators and direction marks become U+FFFD.
 - When the sample filter's log is lost, it has still written the message, so its caller has to go by the exit code. With nothing to log it exits with 0, and a refused message gives 1, whatever the state of the log.
+- An envelope's local parts and domains are read as a header's are, so `a..b.@x` and `"a".b@x` are accepted, and `""@x` isn't. White space means ASCII's, and any other is an ordinary character, as in a header. A `[…]` domain can't have a space or a backslash. A source route is one or more `@domain` with commas between, and may lead to an address with no domain.
+- In the envelope, as in a header, a half of a moved address keeps its spelling only if the table gives the very same text for it. With `move bob@old robert@old`, `bob@OLD` becomes `robert@old`.
+- An envelope's addresses are given for the log as in the list of changes: with no brackets, route or needless quotes, and with U+FFFD for what isn't safe. One with no domain keeps its quotes, a bounce's sender is empty, and a refused recipient has none.
+- In the sample filter's IN, a blank first line marks a bounce, and any other blank line is an empty recipient. The last line needs no ending. Every unreadable recipient is logged, unless the sender is unreadable too.
+- The sample filter touches neither OUT nor the blind file if it refuses the envelope or the message. It writes OUT first, so OUT only counts if it exits with 0.
