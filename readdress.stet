@@ -12,6 +12,7 @@ import ./src/entries { Entry, is_emptied, list_text, spell_entries }
 import ./src/faults { HeaderFault }
 import ./src/folding { continues, fold, is_well_folded, joined }
 import ./src/headers { BadHeader, Field, Header, is_one_header, split_headers }
+import ./src/log_text { for_log, is_safe_to_log }
 import ./src/moves { Table }
 import ./src/tokens { is_one_line, unfolded }
 
@@ -153,11 +154,6 @@ fn change_to(field: Field, entry: Entry) -> Change? {
   }
 }
 
-fn for_log(text: Str) -> Text {
-  chars = text.replace("\t", " ").char_list()
-  Text.from_chars(chars.map(char => if char.is_unsafe_to_print() { '\u{fffd}' } else { char }))
-}
-
 // Whether the result is what the steps give, each by its own claims.
 spec fn is_rewrite_of(moves: Table, message: [u8], rewritten: Rewritten) -> Bool {
   split_headers(message) returns (headers, _) and any moved: List<Draft> {
@@ -179,12 +175,6 @@ spec fn are_steps(
 }
 
 spec fn is_ending(ending: [u8]) -> Bool { ending == "\n" or ending == "\r\n" }
-
-spec fn is_safe_to_log(text: Str) -> Bool {
-  every code in utf8_chars(text) {
-    code is not 0..=0x1f | 0x7f..=0x9f | 0x200e | 0x200f | 0x2028..=0x202e | 0x2066..=0x2069
-  }
-}
 
 spec fn is_untouched(entry: Entry) -> Bool {
   if entry is :mailbox(mailbox) {
