@@ -47,7 +47,7 @@ pub fn parse_domain(tokens: [Token]) -> Text fails HeaderFault {
 
 // Joins words that have a dot between each pair. Extra dots, as in "a..b.", are accepted, since
 // some real mailboxes have them.
-fn join_dotted(tokens: [Token]) -> Text fails HeaderFault {
+pub fn join_dotted(tokens: [Token]) -> Text fails HeaderFault {
   var joined = List<u8>(), needs_dot = false
   for token in tokens {
     if token.is_filler() { continue }

@@ -44,6 +44,19 @@ pub fn tokenize(value: [u8]) -> List<Token> fails HeaderFault {
   tokens
 }
 
+// The same for an envelope, which has no encoded words, so "=?" is ordinary text.
+pub fn tokenize_plain(value: [u8]) -> List<Token> fails HeaderFault {
+  var tokens = List<Token>(), rest = value
+  while not rest.is_empty() {
+    atom_size = rest.find_where(byte => not is_atom_byte(byte)) else rest.size
+    (kind, size) = if atom_size > 0 { (Kind.atom, atom_size) } else { first_token(rest) }
+    tokens.push(Token { kind, text: rest[..size] })
+    rest = rest[size..]
+  }
+
+  tokens
+}
+
 // A reader that keeps to RFC 5322 lets a quotation mark or a bracket in a loose word open
 // something. That's harmless if it never closes, or holds only more words, as when a long name is
 // cut into several. Otherwise that reader would find other recipients than this one does.
