@@ -88,3 +88,20 @@ fn address_range(tokens: [Token]) -> (Size, Size) fails HeaderFault {
 }
 
 fn bytes_of(tokens: [Token]) -> List<u8> { tokens.flat_map(token => copy token.text) }
+
+// Writes the mailbox with a new address. A half that hasn't changed keeps its spelling.
+pub fn SmtpMailbox.spelled_as(self, new_address: Address) -> List<u8> {
+  var text = copy @before
+  if new_address.local == @address.local {
+    text.extend(@local)
+  } else {
+    text.extend(new_address.spelled_local())
+  }
+
+  text.push('@')
+  text.extend(
+    if new_address.domain == @address.domain { @domain[..] } else { new_address.domain.bytes }
+  )
+  text.extend(@after)
+  text
+}

@@ -1,0 +1,42 @@
+const rules = """
+  move sales.old new
+  keep dee@sales.old
+  move bob@old robert@new
+  move cy@old "c y"@old
+  move same@old OLD
+  """
+
+fn moved(text: Str) -> Moved { move_sender(Table.parse(rules), text) }
+
+fn sent(text: Str) -> Text { moved(text).text.utf8_lossy() }
+
+test sent {
+  "BOB+News@Old."             => "robert+News@new"
+  `<"bob+a b"@old>`           => `<"robert+a b"@new>`
+  `<@sales.old,@old:bob@old>` => `<@sales.old,@old:robert@new>`
+  `"E\ve".x@Sales.Old`        => `"E\ve".x@new`
+  `"bob@old"@sales.old`       => `"bob@old"@new`
+  "<cy@old>"                  => `<"c y"@old>`
+  "<cy@OLD>"                  => `<"c y"@old>`
+}
+
+test "an address that doesn't move comes back byte for byte" {
+  text = each("", "<>", "<bob>", `"bob@old"`, `<@old:"D\ee+x"@Sales.Old.>`, `"Same"@Old.`, "a@[1]")
+  expect sent(text) == text and not moved(text).move.has_moved
+}
+
+fn logged(text: Str) -> (Text, Text) {
+  (moved(text).move.old_address, moved(text).move.new_address)
+}
+
+test logged {
+  `<@relay:"Bob"@old>`           => ("Bob@old", "robert@new")
+  `<"a b"@else>`                 => (`"a b"@else`, `"a b"@else`)
+  "a\u{2028}b\u{202e}@sales.old" => ("a\u{fffd}b\u{fffd}@sales.old", "a\u{fffd}b\u{fffd}@new")
+  "<root\u{202e}>"               => ("root\u{fffd}", "root\u{fffd}")
+  "<>"                           => ("", "")
+}
+
+test "cleaning an address for the log doesn't change where it's sent" {
+  expect sent("a\u{2028}b\u{202e}@sales.old") == "a\u{2028}b\u{202e}@new"
+}
