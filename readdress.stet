@@ -1,4 +1,4 @@
-// Moves the mailboxes in a message's address headers to their new domains.
+// Moves the mailboxes in a message's address headers, and in its envelope, to their new domains.
 
 // Anyone can send the relay a message, so no index or sum may be left to chance.
 must only panic explicitly
@@ -9,11 +9,13 @@ import ./src/drafts {
   Draft, are_drafts_of, are_marked, mark_duplicates, moved_drafts, tokenize_headers,
 }
 import ./src/entries { Entry, is_emptied, list_text, spell_entries }
+import ./src/envelope { Move, Moved, Outcome, move_recipient, move_sender, plan_deliveries }
 import ./src/faults { HeaderFault }
 import ./src/folding { continues, fold, is_well_folded, joined }
 import ./src/headers { BadHeader, Field, Header, is_one_header, split_headers }
 import ./src/log_text { for_log, is_safe_to_log }
 import ./src/moves { Table }
+import ./src/smtp_address { AddressFault }
 import ./src/tokens { is_one_line, unfolded }
 
 // What happened to one mailbox in one header: it moved, or was merged, or both. Its text has U+FFFD
@@ -41,6 +43,17 @@ pub data Rewritten {
   size_read: Size,
 }
 
+// It names the blind recipients, so no recipient may see it.
+pub data Envelope {
+  // The sender to give in MAIL FROM.
+  sender: List<u8>,
+  sender_move: Move,
+  // The addresses to give in RCPT TO: the recipients that stay, at their new addresses, in order.
+  deliveries: List<List<u8>>,
+  // There's one for each recipient that was given, in order.
+  outcomes: List<Outcome>,
+}
+
 // Rewrites the headers at the top of `message`, which may be followed by its body.
 export fn rewrite(moves: Table, message: [u8]) -> Rewritten fails BadHeader {
   claim terminates
@@ -55,6 +68,15 @@ export fn rewrite(moves: Table, message: [u8]) -> Rewritten fails BadHeader {
   marked = mark_duplicates(moved)
   (visible, blind) = write_parts(marked)
   Rewritten { visible, blind, size_read }
+}
+
+// Rewrites an envelope. Each item is one address as SMTP gives it, with or without "<" and ">", and
+// without parameters. It fails only if the sender is unreadable.
+export fn rewrite_envelope(moves: Table, sender: [u8], recipients: [[u8]]) -> Envelope
+    fails AddressFault {
+  Moved { text, move, .. } = move_sender(moves, sender)
+  (deliveries, outcomes) = plan_deliveries(recipients.map(item => move_recipient(moves, item)))
+  Envelope { sender: text, sender_move: move, deliveries, outcomes }
 }
 
 // Returns the visible part and the blind one.

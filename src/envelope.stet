@@ -3,6 +3,7 @@
 
 import ./address { MailboxKey }
 import ./log_text { for_log }
+import ./merging { Identity, Listing, choose_keepers }
 import ./moves { Table }
 import ./smtp_address { AddressFault, SmtpAddress, is_empty_address }
 
@@ -15,12 +16,30 @@ pub data Move {
   new_address: Text = "",
 }
 
+// How a recipient gets the message.
+pub data Service {
+  // This is an index into the envelope's deliveries, counting from 0.
+  delivery: Size,
+  // Whether it was removed as a duplicate, so that it shares an earlier recipient's delivery.
+  is_merged: Bool,
+  move: Move,
+}
+
+// What happened to one recipient of an envelope. One that's refused has no delivery.
+pub type Outcome = served(Service) | refused(AddressFault)
+
 // An address once the table has been applied. `text` is what to send, and `key` is its mailbox,
 // which is none if it has no domain.
 pub data Moved { text: List<u8>, key: MailboxKey? = none, move: Move = Move {} }
 
+pub type Recipient = accepted(Moved) | refused(AddressFault)
+
 pub fn move_sender(moves: Table, text: [u8]) -> Moved fails AddressFault {
   if is_empty_address(text) { Moved { text } } else { move_address(moves, text) }
+}
+
+pub fn move_recipient(moves: Table, text: [u8]) -> Recipient {
+  :accepted(move_address(moves, text) catch fault { return :refused(fault) })
 }
 
 fn move_address(moves: Table, text: [u8]) -> Moved fails AddressFault {
@@ -40,4 +59,60 @@ fn move_address(moves: Table, text: [u8]) -> Moved fails AddressFault {
       Moved { text: mailbox.spelled_as(new_address), key: new_address.key(), move }
     }
   }
+}
+
+// Returns the deliveries, and an outcome for each recipient.
+pub fn plan_deliveries(recipients: [Recipient]) -> (List<List<u8>>, List<Outcome>) {
+  keepers = find_keepers(recipients)
+  var deliveries = List<List<u8>>(), outcomes = List<Outcome>()
+  for at, recipient in recipients {
+    match recipient {
+      :refused(fault) => outcomes.push(:refused(fault))
+      :accepted(moved) if keepers[at] == at => {
+        outcomes.push(:served(Service {
+          delivery: deliveries.size,
+          is_merged: false,
+          move: moved.move,
+        }))
+
+        deliveries.push(moved.text)
+      }
+      :accepted(moved) => {
+        :served(kept) = outcomes[keepers[at]] else panic("a refused recipient is never a keeper")
+        outcomes.push(:served(Service {
+          delivery: kept.delivery,
+          is_merged: true,
+          move: moved.move,
+        }))
+      }
+    }
+  }
+
+  (deliveries, outcomes)
+}
+
+// Returns, for each recipient, the position of the one that's kept for it, which is its own unless
+// it's merged.
+fn find_keepers(recipients: [Recipient]) -> List<Size> {
+  (listings, positions) = list_mailboxes(recipients)
+  var keepers: List<Size> = List.filled_by(recipients.size, at => at)
+  for at, keeper in choose_keepers(listings) { keepers[positions[at]] = positions[keeper] }
+  keepers
+}
+
+fn list_mailboxes(recipients: [Recipient]) -> (List<Listing>, List<Size>) {
+  var listings = List<Listing>(), positions = List<Size>()
+  for at, recipient in recipients {
+    listings.push(recipient.listing() else continue)
+    positions.push(at)
+  }
+
+  (listings, positions)
+}
+
+// Recipients are merged as the entries of one To header are.
+fn Recipient.listing(self) -> Listing? {
+  :accepted(moved) = self else return none
+  who = Identity { audience: :recipients, mailbox: try moved.key }
+  Listing { who, role: :direct, has_moved: moved.move.has_moved }
 }
