@@ -1,7 +1,7 @@
 // Compares the library with a slow model that's written from SPEC.md and NOTES.md. The model never
 // parses: it knows who is in a message, because it wrote the message.
 
-import ../readdress { rewrite }
+import ../readdress { rewrite, rewrite_envelope }
 import ../src/headers { Field }
 import ../src/moves { BadRule, RuleFault, Table }
 
@@ -371,4 +371,75 @@ test "whatever odd header is accepted, its rewrite is final" (picks: Scraps) {
   once = rewrite(moves, "To: ann@old, {value}\n") catch _ { return }
   twice = rewrite(moves, once.visible.headers)
   expect twice.visible.headers == once.visible.headers and twice.visible.changes == []
+}
+
+// What's written around an address in an envelope. Some of it leaves no domain, or is unreadable.
+table Wrapper | prefix: Str     | suffix: Str {
+  bare        | ""              | ""
+  bracketed   | "<"             | ">"
+  routed      | "<@old,@sales:" | ">"
+  no_domain   | `<"`            | `">`
+  named       | "Ann <"         | ">"
+}
+
+data Item { person: Person, wrapper: Wrapper }
+type Items = List<Item> where it.size <= 12
+
+fn Item.is_mailbox(self) -> Bool { @wrapper is not :no_domain | :named }
+
+fn Item.has_moved(self, rules: [Rule]) -> Bool {
+  @is_mailbox() and @person.after(rules) != @person.address
+}
+
+fn Item.after(self, rules: [Rule]) -> List<u8> {
+  address: Text = if @is_mailbox() { @person.after(rules) } else { @person.address }
+  concat([@wrapper.prefix, address, @wrapper.suffix])
+}
+
+fn Item.given(self) -> List<u8> { concat([@wrapper.prefix, @person.address, @wrapper.suffix]) }
+
+// The position of the recipient whose delivery serves the one at `at`.
+fn kept_item(rules: [Rule], items: [Item], at: Int) -> Int {
+  if not items[at].is_mailbox() { return at }
+
+  rivals = List.filled_by(items.size, other => other).filter(other => {
+    items[other].is_mailbox()
+      and items[other].person.after(rules).equals_no_case_ascii(items[at].person.after(rules))
+  })
+
+  if rivals.any(rival => items[rival].has_moved(rules)) { rivals[0] } else { at }
+}
+
+fn expect_envelope_as_modeled(rules: [Rule], sender: Item, items: [Item]) {
+  given = items.map(item => item.given())
+  result = rewrite_envelope(table_of(rules), sender.given(), given.map(text => text[..])) catch _ {
+    expect sender.wrapper is :named
+    return
+  }
+
+  expect sender.wrapper is not :named
+  expect result.sender == sender.after(rules)
+  expect result.sender_move.has_moved == sender.has_moved(rules)
+
+  staying = List
+    .filled_by(items.size, at => at)
+    .filter(at => items[at].wrapper is not :named and kept_item(rules, items, at) == at)
+  expect result.deliveries == staying.map(at => items[at].after(rules))
+  expect result.outcomes.size == items.size
+  for at, item in items {
+    expect (result.outcomes[at] is :refused(_)) == (item.wrapper is :named)
+    :served(service) = result.outcomes[at] else continue
+    expect staying[service.delivery] == kept_item(rules, items, at)
+    expect service.is_merged == not staying.has(at)
+    expect service.move.has_moved == item.has_moved(rules)
+    if item.is_mailbox() {
+      expect service.move.old_address == item.person.address
+      expect service.move.new_address == item.person.after(rules)
+    }
+  }
+}
+
+test "an envelope matches the model's, for any table" (drawn: Rules, sender: Item, items: Items) {
+  expect_envelope_as_modeled(usual_rules, sender, items)
+  expect_envelope_as_modeled(acceptable(drawn), sender, items)
 }

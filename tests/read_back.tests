@@ -1,10 +1,11 @@
 // The proofs show what's written, and stop short of how it's read. So this reads it back.
 
-import ../readdress { rewrite }
+import ../readdress { rewrite, rewrite_envelope }
 import ../src/address { Address }
 import ../src/entries { parse_entries }
 import ../src/headers { split_headers }
 import ../src/moves { Table }
+import ../src/smtp_address { SmtpAddress }
 import ../src/tokens { tokenize }
 
 // Each "#" becomes a number, so that nobody is listed twice.
@@ -121,4 +122,82 @@ test "an encoded word in any name keeps the space around it" {
 
   expect headers.words().filter(found => found == word).size == entry.count(word)
   expect headers.lines().all(line => line.size <= 76 and not line.is_blank())
+}
+
+const odd_rules = """
+  move old new
+  keep dee@old
+  move bob@old "r \\"b"@new
+  move cy@old cy.lee@old
+  """
+
+// Returns a message whose To header has the envelope's address.
+fn addressed_to(text: [u8]) -> List<u8> { concat(["To: ", text, "\n"]) }
+
+fn first_address(message: [u8]) -> Address? {
+  tokens = tokenize(split_headers(message).0[0].value)
+  if parse_entries(tokens) is [:mailbox(mailbox)] { mailbox.address } else { none }
+}
+
+// The recipient is read as a header reads it, goes where it would there, and can be read again.
+fn expect_delivered_as_in_a_header(moves: Table, text: Str) {
+  result = rewrite_envelope(moves, "", [text.bytes])
+  :served(service) = result.outcomes[0] else {
+    expect result.deliveries == []
+    return
+  }
+
+  [delivery] = result.deliveries else panic("one recipient has one delivery")
+  delivered = if SmtpAddress.parse(delivery) is :mailbox(mailbox) {
+    some(mailbox.address)
+  } else {
+    none
+  }
+
+  expect delivered == first_address(rewrite(moves, addressed_to(text)).visible.headers)
+  expect service.move.has_moved == (delivery != text)
+}
+
+test "whatever odd recipient is accepted goes where it would in a header" {
+  moves = Table.parse(odd_rules)
+  scraps: List<Text> = [
+    "",
+    "bob",
+    "Cy",
+    "dee",
+    "+",
+    "+ë",
+    ".",
+    "\"",
+    `"+ \"@"`,
+    "\\",
+    "@",
+    "@old",
+    "@Old.",
+    "@[,]",
+    ",",
+    ":",
+    "<",
+    ">",
+  ]
+
+  (open, close) = each(("", ""), ("", "@old"), ("<", "@old>"), (`<"`, `"@old>`), ("<@old:", ">"))
+  start = "{open}{each(scraps)}"
+  for second in scraps {
+    for third in scraps {
+      expect_delivered_as_in_a_header(moves, "{start}{second}{third}{close}")
+    }
+  }
+}
+
+test "whatever is in a recipient's tag, its delivery has it too" (picks: TagScraps) {
+  tag = "+" + picks.map(pick => tag_scraps[pick]).join("")
+  escaped = tag.replace(`\`, `\\`).replace(`"`, `\"`)
+  (owner, name) = each(("bob", `r "b`), ("cy", "cy.lee"), ("eve", "eve"))
+  recipient = "<\"{owner}{escaped}\"@old>"
+  result = rewrite_envelope(Table.parse(odd_rules), recipient, [recipient.bytes])
+
+  expect result.deliveries == [result.sender]
+  expect SmtpAddress.parse(result.sender) is :mailbox(mailbox)
+    and mailbox.address.local == name + tag
 }
