@@ -62,6 +62,49 @@ static void test_the_table_survives_a_call_that_runs_out_of_memory(const readdre
   test_a_result_outlives_its_input(table);
 }
 
+static readdress_Envelope rewrite_envelope(const readdress_Table *table, readdress_Bytes sender,
+                                           const readdress_Bytes *recipients, size_t count) {
+  readdress_EnvelopeOrAddressFault result =
+      readdress_rewrite_envelope(table, sender, (readdress_BytesSlice){recipients, count});
+  assert(result.kind == readdress_EnvelopeOrAddressFault_ok);
+  return result.ok;
+}
+
+static void test_an_envelope_outlives_its_input(const readdress_Table *table) {
+  char sender[] = "<bo@old>", kept[] = "<ann@new>", merged[] = "Ann@old";
+  readdress_Bytes recipients[] = {bytes("\xff@old"), bytes(kept), bytes(merged)};
+  readdress_Envelope result = rewrite_envelope(table, bytes(sender), recipients, 3);
+  memset(sender, 0, sizeof sender);
+  memset(kept, 0, sizeof kept);
+  memset(merged, 0, sizeof merged);
+
+  assert(EQUALS(result.sender, "<bo@new>") && result.sender_move.has_moved);
+  assert(result.deliveries.size == 1 && EQUALS(result.deliveries.data[0], "<ann@new>"));
+  assert(result.outcomes.size == 3);
+
+  const readdress_Outcome *first = &result.outcomes.data[0], *last = &result.outcomes.data[2];
+  assert(first->kind == readdress_Outcome_refused);
+  assert(EQUALS(readdress_AddressFault_reason(first->refused), "an address isn't UTF-8"));
+  assert(last->kind == readdress_Outcome_served);
+  assert(last->served.delivery == 0 && last->served.is_merged && last->served.move.has_moved);
+  assert(EQUALS(last->served.move.old_address, "Ann@old"));
+  assert(EQUALS(last->served.move.new_address, "Ann@new"));
+  readdress_drop_Envelope(&result);
+}
+
+static void test_an_empty_envelope(const readdress_Table *table) {
+  readdress_Envelope result = rewrite_envelope(table, (readdress_Bytes){NULL, 0}, NULL, 0);
+  assert(result.sender.size == 0 && result.deliveries.size == 0 && result.outcomes.size == 0);
+  readdress_drop_Envelope(&result);
+}
+
+static void test_an_unreadable_sender(const readdress_Table *table) {
+  readdress_EnvelopeOrAddressFault result =
+      readdress_rewrite_envelope(table, bytes("<bo@old> SIZE=1"), (readdress_BytesSlice){NULL, 0});
+  assert(result.kind == readdress_EnvelopeOrAddressFault_failed);
+  assert(result.failed == readdress_AddressFault_white_space);
+}
+
 static void *rewrite_many(void *table) {
   for (int i = 0; i < 500; i++) {
     char message[64], expected[64];
@@ -71,6 +114,7 @@ static void *rewrite_many(void *table) {
     readdress_Rewritten result = rewrite(table, bytes(message));
     assert(EQUALS(result.visible.headers, expected));
     readdress_drop_Rewritten(&result);
+    test_an_envelope_outlives_its_input(table);
   }
   return NULL;
 }
@@ -89,6 +133,9 @@ int main(void) {
   test_no_input(&table.ok);
   test_refusals(&table.ok);
   test_the_table_survives_a_call_that_runs_out_of_memory(&table.ok);
+  test_an_envelope_outlives_its_input(&table.ok);
+  test_an_empty_envelope(&table.ok);
+  test_an_unreadable_sender(&table.ok);
   test_threads_share_a_table(&table.ok);
 
   readdress_drop_Table(&table.ok);
