@@ -1,12 +1,16 @@
-// A small caller: filter TABLE [BLIND_FILE] < MESSAGE
+// A small caller: filter [--envelope IN OUT] TABLE [BLIND_FILE] < MESSAGE
 //
 // It writes the message to send on standard output, and logs its changes on standard error. The Bcc
 // headers and their changes go only to BLIND_FILE, if that's given. It exits with 2 if any of that
 // can't be written.
+//
+// IN has an envelope's sender on its first line, and a recipient on each later one. The new
+// envelope and its changes go only to OUT, since they name the blind recipients.
 #include "readdress.h"
 
 #include <stdio.h>
 #include <stdlib.h>
+#include <string.h>
 
 enum { EXIT_REFUSED = 1, EXIT_TROUBLE = 2 };
 
@@ -61,12 +65,108 @@ static void write_part(const readdress_Part *part, FILE *out, FILE *log) {
   for (size_t i = 0; i < part->changes.size; i++) log_change(log, &part->changes.data[i]);
 }
 
-static int filter(const readdress_Table *table, readdress_Bytes message, const char *blind_path) {
+// Splits text that isn't empty at each LF or CRLF. The caller frees the result's data.
+static readdress_BytesSlice split_lines(readdress_Bytes text, const char *name) {
+  size_t count = 1;
+  for (size_t i = 0; i + 1 < text.size; i++) count += text.data[i] == '\n';
+
+  readdress_Bytes *lines = calloc(count, sizeof *lines);
+  if (!lines) die(name);
+
+  const uint8_t *start = text.data, *end = text.data + text.size;
+  for (size_t i = 0; i < count; i++) {
+    const uint8_t *newline = memchr(start, '\n', (size_t)(end - start));
+    size_t size = (size_t)((newline ? newline : end) - start);
+    if (newline && size && start[size - 1] == '\r') size--;
+    lines[i] = (readdress_Bytes){start, size};
+    if (newline) start = newline + 1;
+  }
+
+  return (readdress_BytesSlice){lines, count};
+}
+
+static void report_unreadable(size_t line, readdress_AddressFault fault) {
+  readdress_Str reason = readdress_AddressFault_reason(fault);
+  fprintf(stderr, "envelope: line %zu: %.*s\n", line, TEXT(reason));
+}
+
+// Reads the envelope at `path`, and rewrites it. Returns an exit code, and sets `envelope` only if
+// that's EXIT_SUCCESS.
+static int load_envelope(const readdress_Table *table, const char *path,
+                         readdress_Envelope *envelope) {
+  readdress_Bytes text = read_all(fopen(path, "rb"), path);
+  if (!text.size) {
+    fprintf(stderr, "%s: the envelope is empty\n", path);
+    free((void *)text.data);
+    return EXIT_TROUBLE;
+  }
+
+  readdress_BytesSlice lines = split_lines(text, path);
+  readdress_BytesSlice recipients = {lines.data + 1, lines.size - 1};
+  readdress_EnvelopeOrAddressFault result =
+      readdress_rewrite_envelope(table, lines.data[0], recipients);
+  free((void *)lines.data);
+  free((void *)text.data);
+  if (result.kind == readdress_EnvelopeOrAddressFault_failed) {
+    report_unreadable(1, result.failed);
+    return EXIT_REFUSED;
+  }
+
+  int status = EXIT_SUCCESS;
+  for (size_t i = 0; i < result.ok.outcomes.size; i++) {
+    const readdress_Outcome *outcome = &result.ok.outcomes.data[i];
+    if (outcome->kind != readdress_Outcome_refused) continue;
+    report_unreadable(i + 2, outcome->refused);
+    status = EXIT_REFUSED;
+  }
+
+  if (status == EXIT_SUCCESS) *envelope = result.ok;
+  else readdress_drop_Envelope(&result.ok);
+  return status;
+}
+
+static void write_address(FILE *out, const char *verb, readdress_U8List address) {
+  fprintf(out, "%s ", verb);
+  if (address.size) fwrite(address.data, 1, address.size, out);
+  fputc('\n', out);
+}
+
+static void log_move(FILE *out, const char *verb, const readdress_Move *move, bool is_merged) {
+  if (!move->has_moved && !is_merged) return;
+  fprintf(out, "# %s: %.*s -> %.*s%s\n", verb, TEXT(move->old_address), TEXT(move->new_address),
+          is_merged ? ", merged" : "");
+}
+
+// The envelope has no refused recipients.
+static void save_envelope(const readdress_Envelope *envelope, const char *path) {
+  FILE *out = fopen(path, "wb");
+  if (!out) die(path);
+
+  write_address(out, "from", envelope->sender);
+  for (size_t i = 0; i < envelope->deliveries.size; i++) {
+    write_address(out, "to", envelope->deliveries.data[i]);
+  }
+
+  log_move(out, "from", &envelope->sender_move, false);
+  for (size_t i = 0; i < envelope->outcomes.size; i++) {
+    const readdress_Service *service = &envelope->outcomes.data[i].served;
+    log_move(out, "to", &service->move, service->is_merged);
+  }
+
+  finish_writing(out, path);
+}
+
+// `envelope` is used only if there's an `envelope_path` to save it at.
+static int filter(const readdress_Table *table, readdress_Bytes message, const char *blind_path,
+                  const readdress_Envelope *envelope, const char *envelope_path) {
   readdress_RewrittenOrBadHeader result = readdress_rewrite(table, message);
   if (result.kind == readdress_RewrittenOrBadHeader_failed) {
     report("message", readdress_BadHeader_message(&result.failed));
     return EXIT_REFUSED;
   }
+
+  // This comes first, so that no message is written without its envelope.
+  if (envelope_path) save_envelope(envelope, envelope_path);
 
   if (blind_path) {
     FILE *blind = fopen(blind_path, "wb");
@@ -88,8 +188,16 @@ static int filter(const readdress_Table *table, readdress_Bytes message, const c
 }
 
 int main(int argc, char **argv) {
-  if (argc != 2 && argc != 3) {
-    fputs("usage: filter TABLE [BLIND_FILE] < MESSAGE\n", stderr);
+  const char *envelope_in = NULL, *envelope_out = NULL;
+  if (argc > 3 && strcmp(argv[1], "--envelope") == 0) {
+    envelope_in = argv[2];
+    envelope_out = argv[3];
+    argc -= 3;
+    argv += 3;
+  }
+
+  if ((argc != 2 && argc != 3) || strcmp(argv[1], "--envelope") == 0) {
+    fputs("usage: filter [--envelope IN OUT] TABLE [BLIND_FILE] < MESSAGE\n", stderr);
     return EXIT_TROUBLE;
   }
 
@@ -102,7 +210,12 @@ int main(int argc, char **argv) {
   }
 
   readdress_Bytes message = read_all(stdin, "standard input");
-  int status = filter(&table.ok, message, argc == 3 ? argv[2] : NULL);
+  readdress_Envelope envelope;
+  int status = envelope_in ? load_envelope(&table.ok, envelope_in, &envelope) : EXIT_SUCCESS;
+  if (status == EXIT_SUCCESS) {
+    status = filter(&table.ok, message, argc == 3 ? argv[2] : NULL, &envelope, envelope_out);
+    if (envelope_in) readdress_drop_Envelope(&envelope);
+  }
 
   free((void *)message.data);
   readdress_drop_Table(&table.ok);
