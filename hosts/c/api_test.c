@@ -105,6 +105,32 @@ static void test_an_unreadable_sender(const readdress_Table *table) {
   assert(result.failed == readdress_AddressFault_white_space);
 }
 
+static void test_a_long_envelope(void) {
+  enum { COUNT = 100000, WIDTH = 24 };
+  static char rules[COUNT * 2 * WIDTH], addresses[2 * COUNT][WIDTH];
+  static readdress_Bytes recipients[2 * COUNT];
+  char *end = rules;
+  for (int i = 0; i < COUNT; i++) {
+    snprintf(addresses[i], WIDTH, "u%d@old.example", i + 1);
+    snprintf(addresses[COUNT + i], WIDTH, "v%d@new.example", i + 1);
+    end += sprintf(end, "move u%d@old.example v%d@new.example\n", i + 1, i + 1);
+  }
+  for (int i = 0; i < 2 * COUNT; i++) recipients[i] = bytes(addresses[i]);
+
+  readdress_TableOrBadRule table = readdress_Table_parse(bytes(rules));
+  assert(table.kind == readdress_TableOrBadRule_ok);
+  readdress_Envelope result = rewrite_envelope(&table.ok, bytes("<>"), recipients, 2 * COUNT);
+  assert(result.deliveries.size == COUNT && result.outcomes.size == 2 * COUNT);
+  for (int i = 0; i < 2 * COUNT; i++) {
+    const readdress_Outcome *outcome = &result.outcomes.data[i];
+    assert(outcome->kind == readdress_Outcome_served && outcome->served.delivery == i % COUNT);
+    assert(EQUALS(result.deliveries.data[i % COUNT], addresses[COUNT + i % COUNT]));
+  }
+
+  readdress_drop_Envelope(&result);
+  readdress_drop_Table(&table.ok);
+}
+
 static void *rewrite_many(void *table) {
   for (int i = 0; i < 500; i++) {
     char message[64], expected[64];
@@ -136,6 +162,7 @@ int main(void) {
   test_an_envelope_outlives_its_input(&table.ok);
   test_an_empty_envelope(&table.ok);
   test_an_unreadable_sender(&table.ok);
+  test_a_long_envelope();
   test_threads_share_a_table(&table.ok);
 
   readdress_drop_Table(&table.ok);

@@ -6,6 +6,7 @@ import tempfile
 import unittest
 from email.header import Header
 
+from test_envelope import run_with_envelope
 from test_filter import run_filter
 
 
@@ -16,6 +17,16 @@ def rewrite(message, rules="move old.example new.example"):
         result = run_filter(message.encode(), table.name)
     result.check_returncode()
     return result.stdout.decode()
+
+
+def rewrite_envelope(recipients, rules="move old.example new.example"):
+    """Returns the lines of OUT that follow the sender's."""
+    with tempfile.NamedTemporaryFile("w") as table:
+        table.write(rules)
+        table.flush()
+        result, files = run_with_envelope("\n".join(["<>", *recipients]).encode(), table=table.name)
+    result.check_returncode()
+    return files["out"].decode().splitlines()[1:]
 
 
 def read_with_python(message):
@@ -78,3 +89,19 @@ class SizeTest(unittest.TestCase):
         for name in ["( " * count + ") " * count] + [word * count for word in words]:
             result = rewrite(f"To: {name}<a@old.example>\n")
             self.assertTrue(result.replace("\n ", " ") == f"To: {name}<a@new.example>\n")
+
+    def test_many_rules_and_a_long_envelope(self):
+        old = [f"u{number}@old.example" for number in range(1, 100_001)]
+        new = [f"v{number}@new.example" for number in range(1, 100_001)]
+        rules = "".join(f"move {source} {target}\n" for source, target in zip(old, new))
+
+        self.assertTrue(rewrite_envelope(old + new, rules) == (
+            [f"to {target}" for target in new]
+            + [f"# to: {source} -> {target}" for source, target in zip(old, new)]
+            + [f"# to: {target} -> {target}, merged" for target in new]
+        ))
+
+    def test_hostile_recipients(self):
+        count = 500_000
+        for start in ["<" + "@a," * count + "@a:a", "<" + '"a".' * count, "<" + "=?a?Q?" * count]:
+            self.assertTrue(rewrite_envelope([f"{start}@old.example>"])[0] == f"to {start}@new.example>")
