@@ -2,7 +2,7 @@
 // it.
 
 import ./address { MailboxKey }
-import ./log_text { for_log }
+import ./log_text { for_log, is_safe_to_log }
 import ./merging { Identity, Listing, choose_keepers }
 import ./moves { Table }
 import ./smtp_address { AddressFault, SmtpAddress, is_empty_address }
@@ -35,14 +35,23 @@ pub data Moved { text: List<u8>, key: MailboxKey? = none, move: Move = Move {} }
 pub type Recipient = accepted(Moved) | refused(AddressFault)
 
 pub fn move_sender(moves: Table, text: [u8]) -> Moved fails AddressFault {
+  claim succeeds == (text == "" or text == "<>" or SmtpAddress.parse(text) returns _)
+  claim if succeeds { is_moved_from(moves, text, result) }
+
   if is_empty_address(text) { Moved { text } } else { move_address(moves, text) }
 }
 
 pub fn move_recipient(moves: Table, text: [u8]) -> Recipient {
+  claim (result is :accepted(_)) == (SmtpAddress.parse(text) returns _)
+  claim if result is :accepted(moved) { is_moved_from(moves, text, moved) }
+
   :accepted(move_address(moves, text) catch fault { return :refused(fault) })
 }
 
 fn move_address(moves: Table, text: [u8]) -> Moved fails AddressFault {
+  claim succeeds == (SmtpAddress.parse(text) returns _)
+  claim if succeeds { is_moved_from(moves, text, result) }
+
   match SmtpAddress.parse(text) {
     :no_domain(name) => {
       logged = for_log(name.utf8_lossy())
@@ -115,4 +124,40 @@ fn Recipient.listing(self) -> Listing? {
   :accepted(moved) = self else return none
   who = Identity { audience: :recipients, mailbox: try moved.key }
   Listing { who, role: :direct, has_moved: moved.move.has_moved }
+}
+
+// The mailbox that the table gives an address, if it's readable and has a domain.
+pub spec fn destination(moves: Table, text: [u8]) -> MailboxKey? {
+  if SmtpAddress.parse(text) returns :mailbox(mailbox) {
+    moves.new_address(mailbox.address).key()
+  } else {
+    none
+  }
+}
+
+pub spec fn is_moved_by(moves: Table, text: [u8]) -> Bool {
+  SmtpAddress.parse(text) returns :mailbox(mailbox)
+    and moves.new_address(mailbox.address) != mailbox.address
+}
+
+// Whether `sent` is the address `text`, where the table sends it. **One that doesn't move comes
+// back byte for byte.**
+pub spec fn is_sent_as(moves: Table, text: [u8], sent: [u8]) -> Bool {
+  if is_moved_by(moves, text) and SmtpAddress.parse(text) returns :mailbox(mailbox) {
+    sent == mailbox.spelled_as(moves.new_address(mailbox.address))
+  } else {
+    sent == text
+  }
+}
+
+pub spec fn Move.is_about(self, moves: Table, text: [u8]) -> Bool {
+  @has_moved == is_moved_by(moves, text)
+    and is_safe_to_log(@old_address)
+    and is_safe_to_log(@new_address)
+}
+
+pub spec fn is_moved_from(moves: Table, text: [u8], moved: Moved) -> Bool {
+  is_sent_as(moves, text, moved.text)
+    and moved.key == destination(moves, text)
+    and moved.move.is_about(moves, text)
 }

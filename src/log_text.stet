@@ -1,6 +1,8 @@
 // Cleans what a sender wrote, so that it can't forge a line in a log or reverse one.
 
 pub fn for_log(text: Str) -> Text {
+  claim is_safe_to_log(result)
+
   chars = text.replace("\t", " ").char_list()
   Text.from_chars(chars.map(char => if char.is_unsafe_to_print() { '\u{fffd}' } else { char }))
 }

@@ -2,7 +2,7 @@
 
 import ./address { Address, join_dotted, parse_domain }
 import ./faults { HeaderFault }
-import ./tokens { Token, find_kind, tokenize_plain }
+import ./tokens { Token, find_kind, is_whole, text_of, tokenize_plain }
 
 // Why an address in an envelope is unreadable.
 pub table AddressFault | message: Str {
@@ -33,6 +33,8 @@ pub data SmtpMailbox {
 pub fn is_empty_address(text: [u8]) -> Bool { text is [] | ['<', '>'] }
 
 pub fn SmtpAddress.parse(text: [u8]) -> SmtpAddress fails AddressFault {
+  claim if succeeds and result is :mailbox(mailbox) { mailbox.text() == text }
+
   if is_empty_address(text) { fail :empty }
 
   // This covers what's in quotes too, where a header's reader would pass over a line break.
@@ -53,6 +55,9 @@ pub fn SmtpAddress.parse(text: [u8]) -> SmtpAddress fails AddressFault {
 }
 
 fn parse_tokens(tokens: [Token]) -> SmtpAddress fails HeaderFault {
+  proved require every token in tokens { is_whole(token.kind, token.text) }
+  claim if succeeds and result is :mailbox(mailbox) { mailbox.text() == text_of(tokens) }
+
   (start, end) = address_range(tokens)
   written = tokens[start..end]
   at = find_kind(written, :at_sign) else {
@@ -71,6 +76,8 @@ fn parse_tokens(tokens: [Token]) -> SmtpAddress fails HeaderFault {
 
 // Finds the tokens that are inside any brackets, and after any source route.
 fn address_range(tokens: [Token]) -> (Size, Size) fails HeaderFault {
+  claim if succeeds { result.0 <= result.1 <= tokens.size }
+
   if tokens.first()?.kind is not some(:open_angle) { return (0, tokens.size) }
   if tokens.last()?.kind is not some(:close_angle) { fail :unclosed_bracket }
 
@@ -87,10 +94,28 @@ fn address_range(tokens: [Token]) -> (Size, Size) fails HeaderFault {
   (colon + 2, end)
 }
 
-fn bytes_of(tokens: [Token]) -> List<u8> { tokens.flat_map(token => copy token.text) }
+fn bytes_of(tokens: [Token]) -> List<u8> {
+  claim result == text_of(tokens)
+
+  tokens.flat_map(token => copy token.text)
+}
 
 // Writes the mailbox with a new address. A half that hasn't changed keeps its spelling.
 pub fn SmtpMailbox.spelled_as(self, new_address: Address) -> List<u8> {
+  spec local = if new_address.local == @address.local {
+    @local[..]
+  } else {
+    new_address.spelled_local().bytes
+  }
+
+  spec domain = if new_address.domain == @address.domain {
+    @domain[..]
+  } else {
+    new_address.domain.bytes
+  }
+
+  claim result == @before + local + "@" + domain + @after
+
   var text = copy @before
   if new_address.local == @address.local {
     text.extend(@local)
@@ -105,3 +130,6 @@ pub fn SmtpMailbox.spelled_as(self, new_address: Address) -> List<u8> {
   text.extend(@after)
   text
 }
+
+// The text that it was read from.
+pub spec fn SmtpMailbox.text(self) -> [u8] { @before + @local + "@" + @domain + @after }

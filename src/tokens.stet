@@ -46,6 +46,11 @@ pub fn tokenize(value: [u8]) -> List<Token> fails HeaderFault {
 
 // The same for an envelope, which has no encoded words, so "=?" is ordinary text.
 pub fn tokenize_plain(value: [u8]) -> List<Token> fails HeaderFault {
+  claim if succeeds { text_of(result) == value }
+  claim if succeeds {
+    every token in result { is_whole(token.kind, token.text) }
+  }
+
   var tokens = List<Token>(), rest = value
   while not rest.is_empty() {
     atom_size = rest.find_where(byte => not is_atom_byte(byte)) else rest.size
