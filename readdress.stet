@@ -3,19 +3,21 @@
 // Anyone can send the relay a message, so no index or sum may be left to chance.
 must only panic explicitly
 
-part proofs/readdress
+part proofs/readdress, proofs/envelope
 
 import ./src/drafts {
   Draft, are_drafts_of, are_marked, mark_duplicates, moved_drafts, tokenize_headers,
 }
 import ./src/entries { Entry, is_emptied, list_text, spell_entries }
-import ./src/envelope { Move, Moved, Outcome, move_recipient, move_sender, plan_deliveries }
+import ./src/envelope {
+  Move, Moved, Outcome, is_sent_as, serve_in_order, move_recipient, move_sender, plan_deliveries,
+}
 import ./src/faults { HeaderFault }
 import ./src/folding { continues, fold, is_well_folded, joined }
 import ./src/headers { BadHeader, Field, Header, is_one_header, split_headers }
 import ./src/log_text { for_log, is_safe_to_log }
 import ./src/moves { Table }
-import ./src/smtp_address { AddressFault }
+import ./src/smtp_address { AddressFault, SmtpAddress }
 import ./src/tokens { is_one_line, unfolded }
 
 // What happened to one mailbox in one header: it moved, or was merged, or both. Its text has U+FFFD
@@ -74,6 +76,24 @@ export fn rewrite(moves: Table, message: [u8]) -> Rewritten fails BadHeader {
 // without parameters. It fails only if the sender is unreadable.
 export fn rewrite_envelope(moves: Table, sender: [u8], recipients: [[u8]]) -> Envelope
     fails AddressFault {
+  claim terminates
+  claim succeeds == (sender == "" or sender == "<>" or SmtpAddress.parse(sender) returns _)
+  claim if succeeds {
+    is_sent_as(moves, sender, result.sender) and result.sender_move.is_about(moves, sender)
+  }
+
+  // proofs/envelope.stet spells these out, as the rules in NOTES.md.
+  claim if succeeds { result.outcomes.size == recipients.size }
+  claim if succeeds { serve_in_order(result.deliveries, result.outcomes) }
+  claim if succeeds {
+    every at in 0..recipients.size { is_served_or_refused(moves, recipients, result, at) }
+  }
+
+  claim if succeeds { has_no_delivery_twice(moves, recipients, result) }
+  claim if succeeds {
+    every at in 0..recipients.size { is_merged_only_by_move(moves, recipients, result, at) }
+  }
+
   Moved { text, move, .. } = move_sender(moves, sender)
   (deliveries, outcomes) = plan_deliveries(recipients.map(item => move_recipient(moves, item)))
   Envelope { sender: text, sender_move: move, deliveries, outcomes }

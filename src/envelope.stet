@@ -72,9 +72,18 @@ fn move_address(moves: Table, text: [u8]) -> Moved fails AddressFault {
 
 // Returns the deliveries, and an outcome for each recipient.
 pub fn plan_deliveries(recipients: [Recipient]) -> (List<List<u8>>, List<Outcome>) {
+  claim result.1.size == recipients.size and are_planned(recipients, result.0, result.1)
+
   keepers = find_keepers(recipients)
   var deliveries = List<List<u8>>(), outcomes = List<Outcome>()
   for at, recipient in recipients {
+    invariant outcomes.size == at
+    invariant every done in 0..at {
+      is_outcome(recipients, deliveries, outcomes, done, keepers[done])
+    }
+
+    invariant serve_in_order(deliveries, outcomes)
+
     match recipient {
       :refused(fault) => outcomes.push(:refused(fault))
       :accepted(moved) if keepers[at] == at => {
@@ -103,15 +112,30 @@ pub fn plan_deliveries(recipients: [Recipient]) -> (List<List<u8>>, List<Outcome
 // Returns, for each recipient, the position of the one that's kept for it, which is its own unless
 // it's merged.
 fn find_keepers(recipients: [Recipient]) -> List<Size> {
+  claim result.size == recipients.size
+  claim every at, keeper in result { is_keeper_for(recipients, at, keeper) }
+
   (listings, positions) = list_mailboxes(recipients)
   var keepers: List<Size> = List.filled_by(recipients.size, at => at)
-  for at, keeper in choose_keepers(listings) { keepers[positions[at]] = positions[keeper] }
+  chosen = choose_keepers(listings)
+  for at, keeper in chosen {
+    invariant keepers.size == recipients.size
+    invariant every done in 0..at { keepers[positions[done]] == positions[chosen[done]] }
+    invariant every position, kept in keepers { kept == position or positions.has(position) }
+
+    keepers[positions[at]] = positions[keeper]
+  }
+
   keepers
 }
 
 fn list_mailboxes(recipients: [Recipient]) -> (List<Listing>, List<Size>) {
+  claim are_listed(recipients, result.0, result.1)
+
   var listings = List<Listing>(), positions = List<Size>()
   for at, recipient in recipients {
+    invariant are_listed(recipients[..at], listings, positions)
+
     listings.push(recipient.listing() else continue)
     positions.push(at)
   }
@@ -160,4 +184,96 @@ pub spec fn is_moved_from(moves: Table, text: [u8], moved: Moved) -> Bool {
   is_sent_as(moves, text, moved.text)
     and moved.key == destination(moves, text)
     and moved.move.is_about(moves, text)
+}
+
+spec fn are_listed(recipients: [Recipient], listings: [Listing], positions: [Size]) -> Bool {
+  listings.size == positions.size
+    and (every at, position in positions {
+      position < recipients.size and recipients[position].listing() == listings[at]
+    })
+    and (every at, recipient in recipients { recipient.listing() is none or positions.has(at) })
+    and every one in 0..positions.size {
+      every other in one + 1..positions.size { positions[one] < positions[other] }
+    }
+}
+
+pub spec fn key_at(recipients: [Recipient], at: Int) -> MailboxKey? {
+  if recipients.get(at) is some(:accepted(moved)) { moved.key } else { none }
+}
+
+// Whether a move has led to the mailbox of the recipient at `at`.
+pub spec fn is_affected(recipients: [Recipient], at: Int) -> Bool {
+  key_at(recipients, at) is not none and any other in 0..recipients.size {
+    key_at(recipients, other) == key_at(recipients, at)
+      and recipients[other] is :accepted(moved)
+      and moved.move.has_moved
+  }
+}
+
+// Where a move has led to a mailbox, its first recipient is kept for all the others.
+pub spec fn is_keeper_for(recipients: [Recipient], at: Int, keeper: Int) -> Bool {
+  0 <= keeper <= at < recipients.size
+    and if is_affected(recipients, at) {
+      key_at(recipients, keeper) == key_at(recipients, at)
+        and every earlier in 0..keeper { key_at(recipients, earlier) != key_at(recipients, at) }
+    } else {
+      keeper == at
+    }
+}
+
+// The delivery that's made for the recipient at `at`, unless that's refused or merged.
+pub spec fn own_delivery(outcomes: [Outcome], at: Int) -> Size? {
+  if outcomes.get(at) is some(:served(service)) and not service.is_merged {
+    service.delivery
+  } else {
+    none
+  }
+}
+
+// Whether the recipient at `at` is refused for its own fault, or is served by its keeper's
+// delivery.
+pub spec fn is_outcome(
+  recipients: [Recipient],
+  deliveries: [List<u8>],
+  outcomes: [Outcome],
+  at: Int,
+  keeper: Int,
+) -> Bool {
+  0 <= keeper <= at < outcomes.size <= recipients.size and match outcomes[at] {
+    :refused(fault) => recipients[at] == :refused(fault)
+    :served(service) => recipients[at] is :accepted(moved)
+      and service.move == moved.move
+      and service.is_merged == (keeper != at)
+      and own_delivery(outcomes, keeper) == service.delivery
+      and recipients[keeper] is :accepted(kept)
+      and service.delivery < deliveries.size
+      and deliveries[service.delivery] == kept.text
+  }
+}
+
+// **Every delivery serves somebody,** and they're in the order of the recipients that stay.
+pub spec fn serve_in_order(deliveries: [List<u8>], outcomes: [Outcome]) -> Bool {
+  (every delivery in 0..deliveries.size {
+    any at in 0..outcomes.size { own_delivery(outcomes, at) == delivery }
+  })
+    and every at in 0..outcomes.size {
+      if own_delivery(outcomes, at) is some(delivery) {
+        delivery < deliveries.size and every earlier in 0..at {
+          if own_delivery(outcomes, earlier) is some(other) { other < delivery }
+        }
+      }
+    }
+}
+
+pub spec fn are_planned(
+  recipients: [Recipient],
+  deliveries: [List<u8>],
+  outcomes: [Outcome],
+) -> Bool {
+  serve_in_order(deliveries, outcomes) and every at in 0..recipients.size {
+    any keeper in 0..=at {
+      is_keeper_for(recipients, at, keeper)
+        and is_outcome(recipients, deliveries, outcomes, at, keeper)
+    }
+  }
 }
