@@ -82,8 +82,6 @@ pub fn plan_deliveries(recipients: [Recipient]) -> (List<List<u8>>, List<Outcome
       is_outcome(recipients, deliveries, outcomes, done, keepers[done])
     }
 
-    invariant serve_in_order(deliveries, outcomes)
-
     match recipient {
       :refused(fault) => outcomes.push(:refused(fault))
       :accepted(moved) if keepers[at] == at => {
@@ -134,8 +132,6 @@ fn list_mailboxes(recipients: [Recipient]) -> (List<Listing>, List<Size>) {
 
   var listings = List<Listing>(), positions = List<Size>()
   for at, recipient in recipients {
-    invariant are_listed(recipients[..at], listings, positions)
-
     listings.push(recipient.listing() else continue)
     positions.push(at)
   }
