@@ -1,19 +1,21 @@
 # Notes
 
 ## Open questions
-None.
+- Should a name in a character set that the library can't decode be lent? An `@` that's encoded in one, as in `=?koi8-r?Q?bob=40old?=`, can't be seen. Today it's lent, since refusing them all would lose many real names.
 
 ## Rules that must always hold
 1. **Only real addresses change.** Text that looks like an address in a name or a comment is never rewritten.
 2. **A mailbox's own rule wins.** It beats the rule for its domain, and an address with no rule stays. It covers the mailbox's tagged addresses too, ahead of their domain's rule, unless the tagged address has a rule of its own.
 3. **Nobody is lost.** Everyone who was listed is still listed, at the address that the table gives, and nobody is added.
 4. **A move lists nobody twice,** and the direct recipient is kept over the copied one.
-5. **A blind copy is never revealed.** The visible headers, and their list of changes, are just what they would be with no Bcc. (A malformed Bcc refuses the whole message.)
+5. **A blind copy is never revealed.** The visible headers, and their list of changes, are just what they would be with no Bcc, so a Bcc never lends its name to a visible entry. (A malformed Bcc refuses the whole message.)
 6. **Address headers come back properly folded,** and folding never changes what they say.
 7. **A move never drops or changes a tag,** unless its rule names that very address. An address with no tag goes by its own rule or its domain's, and no other.
 8. **The envelope loses nobody.** Every recipient is either refused or served by exactly one delivery, at the mailbox that the table would give it in a header. Every delivery serves somebody.
 9. **A move never causes two deliveries to one mailbox.**
 10. **The envelope has no effect on the headers** or their changes. It names the blind recipients, so no reason for a refusal quotes an address, and the sample filter writes its addresses only to OUT.
+11. **A borrowed name was written for that same mailbox,** and is never altered.
+12. **Borrowing never changes who is listed,** in which header, or at what address.
 
 ## Other rules
 - The address headers are From, Sender, Reply-To, To, Cc, Bcc, their Resent- forms, Mail-Followup-To, Mail-Reply-To and Disposition-Notification-To. Any other, including Return-Path, is copied byte for byte.
@@ -29,9 +31,13 @@ None.
 - A name in the table is refused if it has a `*`, or a space, an invisible character, punctuation or a symbol from outside ASCII, apart from the few that some languages spell with. A local part that really has one can be quoted.
 - Only the duplicates that a move causes are merged, so at least one of the entries must just have moved.
 - To, Cc and Bcc are merged together, and preferred in that order. Among equals the first stays. Any other header, including each Resent- header, is merged only within itself.
-- The entry that stays is kept as written, apart from its own move, so `ann@new., ann@old` leaves just `ann@new.`. It keeps its own name and comments, and gets none from those that go.
+- The entry that stays is kept as written, apart from its own move and a borrowed name, so `ann@new., ann@old` leaves just `ann@new.`. It keeps its own comments, route and place in a group, and any name that it has.
+- If it has no name, it borrows one from the duplicates that are merged into it: the most direct that can lend, and among equals the first. A blind entry lends only to a blind one. Borrowing adds nothing to the list of changes, which gives each entry the name that it came with.
+- A name is the words before `<`, and not a comment or a group's name. One that decodes to nothing but ASCII white space counts as none, and is dropped when another is borrowed. One that has an `@` once it's decoded isn't lent.
+- A name is lent as written, from its first word to its last, with any comment between them. It goes just before the `<`, with a space on each side. An address with no brackets gains them, and the comments before and after it stay outside.
+- Borrowing never gets a message refused, here or on a second pass. A name with a word that can't fit in 998 bytes isn't lent. A header borrows no names at all if it couldn't be folded with them, or if an encoded word would then put its addresses in doubt.
 - A header that merging empties is dropped. An emptied group stays, as `Team:;`.
-- An address header with no changes is copied byte for byte, unless it has a blank line or one over 78 bytes. Any other is folded at 76, with one space between tokens. A longer word, with the spaces before it, gets a line of its own, and one that can't fit in 998 bytes is refused.
+- An address header with no changes and no borrowed name is copied byte for byte, unless it has a blank line or one over 78 bytes. Any other is folded at 76, with one space between tokens. A longer word, with the spaces before it, gets a line of its own, and one that can't fit in 998 bytes is refused.
 - A header keeps its own line ending, CRLF or LF. A last header that has none is given the first visible header's, or else CRLF.
 - These are accepted, though they're obsolete or irregular: source routes (never rewritten), empty entries, `;` between addresses, a group with no `;`, entries with no domain such as `root` (never moved or merged), an unquoted `@` in a name before `<…>` or in a group's name, and punctuation in an encoded word. An unquoted comma in a name ends the entry, so `Lee, Ann <a@x>` is two. A `<` in a group's name, or a mailbox in a source route, is refused.
 - A name that could be a recipient is read as a name. `ann@old Bob <bob@x>` is Bob alone, and so is `=?a?Q?x@y,ann@old,?= <bob@x>`, so Ann isn't moved.
