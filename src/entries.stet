@@ -21,6 +21,7 @@ pub type Mailbox {
   pub readonly address: Address,
   pub new_address: Address,
   pub merged_into: Field? = none,  // If it's a duplicate, this is the header that still lists it.
+  pub borrowed_name: [Token]? = none,  // This is written in place of its own, which is blank.
   name: [Token],
   before: [Token],
   local: [Token],
@@ -221,11 +222,15 @@ fn Items.attach(edit self, punctuation: [u8]) {
   last.extend(punctuation)
 }
 
-// Writes the mailbox with its new address.
+// Writes the mailbox with its new address, and any name that it has borrowed.
 fn Mailbox.spelled(self) -> List<u8> {
-  claim result == spelling(@new_tokens(@new_address.spelled_local()))
+  spec moved = @new_tokens(@new_address.spelled_local())
 
-  spell(@new_tokens(@new_address.spelled_local()))
+  claim result == spelling(if @borrowed_name is some(name) { renamed(moved, name) } else { moved })
+
+  new_local = @new_address.spelled_local()
+  tokens = @new_tokens(new_local)
+  if @borrowed_name is some(name) { spell(renamed(tokens, name)) } else { spell(tokens) }
 }
 
 // A half of the address that hasn't changed keeps its spelling.
@@ -254,6 +259,9 @@ fn Mailbox.new_tokens(self, new_local: Str) -> List<Token> {
 
 const at_sign = Token { kind: :at_sign, text: "@" }
 const group_colon = Token { kind: :colon, text: ":" }
+const open_angle = Token { kind: :open_angle, text: "<" }
+const close_angle = Token { kind: :close_angle, text: ">" }
+const space = Token { kind: :space, text: " " }
 
 // Puts `text` in place of all the words, and keeps any comments that are among them.
 fn reworded(tokens: [Token], text: [u8]) -> List<Token> {
@@ -263,6 +271,26 @@ fn reworded(tokens: [Token], text: [u8]) -> List<Token> {
   var replaced = copy tokens[..start]
   replaced.push(Token { kind: :atom, text })
   replaced + tokens[start..].filter(token => token.is_filler())
+}
+
+// Puts `name` just before a mailbox's "<", in place of any words that are there. It has a space on
+// both sides, which RFC 2047 needs around an encoded word.
+fn renamed(tokens: [Token], name: [Token]) -> List<Token> {
+  if find_kind(tokens, :open_angle) is some(open) {
+    comments = tokens[..open].filter(token => token.is_filler())
+    return comments + [space] + name + [space] + tokens[open..]
+  }
+
+  (start, end) = word_range(tokens)
+  address = [open_angle] + tokens[start..end] + [close_angle]
+  tokens[..start] + [space] + name + [space] + address + tokens[end..]
+}
+
+// From the first word to the last, which leaves out the comments and spaces around them.
+fn word_range(tokens: [Token]) -> (Size, Size) {
+  start = tokens.find_where(token => not token.is_filler()) else return (0, 0)
+  last = tokens.find_last_where(token => not token.is_filler()) else start
+  (start, last + 1)
 }
 
 // The tokens that an entry was read from.

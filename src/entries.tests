@@ -61,3 +61,20 @@ test readdressed {
   "(1)a(2).b@(3)old(4).example(5)", "c" => "(1)c(2)@(3)new(4)(5)"
   "<@old:a@old>", "b c"                 => `<@old:"b c"@new>`
 }
+
+fn named_bob(value: Str) -> Text {
+  tokens = tokenize(value)
+  name = tokenize("Bob")
+  entries = parse_entries(tokens)
+  [:mailbox(mailbox)] = entries else panic("expected one mailbox")
+  Mailbox { ..mailbox, borrowed_name: name[..] }.spelled().utf8_lossy()
+}
+
+test named_bob {
+  " b@x "                      => "Bob <b@x>"
+  "<b@x>"                      => "Bob <b@x>"
+  `(1) "b" (2) @ X. (3)`       => `(1) Bob <"b" (2) @ X.> (3)`
+  "(1)b@[::1](2)"              => "(1) Bob <b@[::1]>(2)"
+  `(1) "" (2) " " (3)<b@x>(4)` => "(1) (2) (3) Bob <b@x>(4)"
+  "< (1) @relay:b@x >"         => "Bob < (1) @relay:b@x >"
+}
