@@ -33,7 +33,7 @@
 - To, Cc and Bcc are merged together, and preferred in that order. Among equals the first stays. Any other header, including each Resent- header, is merged only within itself.
 - The entry that stays is kept as written, apart from its own move and a borrowed name, so `ann@new., ann@old` leaves just `ann@new.`. It keeps its own comments, route and place in a group, and any name that it has.
 - If it has no name, it borrows one from the duplicates that are merged into it: the most direct that can lend, and among equals the first. A blind entry lends only to a blind one. Borrowing adds nothing to the list of changes, which gives each entry the name that it came with.
-- A name is the words before `<`, and not a comment or a group's name. One that decodes to nothing but ASCII white space counts as none, and is dropped when another is borrowed. One that has an `@` once it's decoded isn't lent.
+- A name is the words before `<`, and not a comment or a group's name. One that decodes to nothing but white space, even no-break or zero-width spaces, counts as none, and is dropped when another is borrowed. One that has an `@` once it's decoded isn't lent.
 - A name is lent as written, from its first word to its last, with any comment between them. It goes just before the `<`, with a space on each side. An address with no brackets gains them, and the comments before and after it stay outside.
 - Borrowing never gets a message refused, here or on a second pass. A name with a word that can't fit in 998 bytes isn't lent. A header borrows no names at all if it couldn't be folded with them, or if an encoded word would then put its addresses in doubt.
 - A header that merging empties is dropped. An emptied group stays, as `Team:;`.

@@ -5,6 +5,7 @@ must only panic explicitly
 
 part proofs/readdress, proofs/envelope
 
+import ./src/borrowing { borrow_names }
 import ./src/drafts {
   Draft, are_drafts_of, are_marked, mark_duplicates, moved_drafts, tokenize_headers,
 }
@@ -24,7 +25,7 @@ import ./src/tokens { is_one_line, unfolded }
 // for anything that could forge a line in a log.
 pub data Change {
   field: Field,
-  // Its display name, decoded. This is empty if it has none.
+  // The display name that it came with, decoded. This is empty if it had none.
   name: Text = "",
   old_address: Text,
   // This is the same as `old_address` if the mailbox didn't move.
@@ -68,7 +69,8 @@ export fn rewrite(moves: Table, message: [u8]) -> Rewritten fails BadHeader {
   tokens = tokenize_headers(headers)
   moved = moved_drafts(moves, headers, tokens)
   marked = mark_duplicates(moved)
-  (visible, blind) = write_parts(marked)
+  named = borrow_names(marked)
+  (visible, blind) = write_parts(named)
   Rewritten { visible, blind, size_read }
 }
 
@@ -141,7 +143,8 @@ fn write(draft: Draft, usual_ending: Str) -> Part fails HeaderFault {
   changes = entries.filter_map(entry => change_to(field, entry))
 
   // Leaving a header alone keeps any signature over it valid.
-  if changes.is_empty() and is_well_folded(header.text) {
+  is_changed = not changes.is_empty() or entries.any(entry => entry.has_borrowed())
+  if not is_changed and is_well_folded(header.text) {
     return Part { headers: ended(header.text, ending) }
   }
 

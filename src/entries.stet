@@ -21,7 +21,7 @@ pub type Mailbox {
   pub readonly address: Address,
   pub new_address: Address,
   pub merged_into: Field? = none,  // If it's a duplicate, this is the header that still lists it.
-  pub borrowed_name: [Token]? = none,  // This is written in place of its own, which is blank.
+  pub borrowed_name: List<u8>? = none,  // This is written in place of its own, which is blank.
   name: [Token],
   before: [Token],
   local: [Token],
@@ -153,7 +153,20 @@ pub fn Mailbox.display_name(self) -> Text {
   decode_words(runs.map(run => run.flat_map(token => token.content())).join(" "))
 }
 
+// A name that reads as empty or all spaces, such as "", counts as none.
+pub fn Mailbox.has_name(self) -> Bool { not @name.is_empty() and not @display_name().is_blank() }
+
+// Writes the name from its first word to its last, with any comments between them.
+pub fn Mailbox.spelled_name(self) -> List<u8> {
+  (start, end) = word_range(@name)
+  spell(@name[start..end])
+}
+
 pub fn Mailbox.has_moved(self) -> Bool { @new_address != @address }
+
+pub fn Entry.has_borrowed(self) -> Bool {
+  self is :mailbox(mailbox) and mailbox.borrowed_name is not none
+}
 
 fn Entry.is_duplicate(self) -> Bool {
   self is :mailbox(mailbox) and mailbox.merged_into is not none
@@ -275,15 +288,14 @@ fn reworded(tokens: [Token], text: [u8]) -> List<Token> {
 
 // Puts `name` just before a mailbox's "<", in place of any words that are there. It has a space on
 // both sides, which RFC 2047 needs around an encoded word.
-fn renamed(tokens: [Token], name: [Token]) -> List<Token> {
+fn renamed(tokens: [Token], name: [u8]) -> List<Token> {
+  spaced_name = [space, Token { kind: :atom, text: name }, space]
   if find_kind(tokens, :open_angle) is some(open) {
-    comments = tokens[..open].filter(token => token.is_filler())
-    return comments + [space] + name + [space] + tokens[open..]
+    return tokens[..open].filter(token => token.is_filler()) + spaced_name + tokens[open..]
   }
 
   (start, end) = word_range(tokens)
-  address = [open_angle] + tokens[start..end] + [close_angle]
-  tokens[..start] + [space] + name + [space] + address + tokens[end..]
+  tokens[..start] + spaced_name + [open_angle] + tokens[start..end] + [close_angle] + tokens[end..]
 }
 
 // From the first word to the last, which leaves out the comments and spaces around them.

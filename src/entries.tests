@@ -64,10 +64,9 @@ test readdressed {
 
 fn named_bob(value: Str) -> Text {
   tokens = tokenize(value)
-  name = tokenize("Bob")
   entries = parse_entries(tokens)
   [:mailbox(mailbox)] = entries else panic("expected one mailbox")
-  Mailbox { ..mailbox, borrowed_name: name[..] }.spelled().utf8_lossy()
+  Mailbox { ..mailbox, borrowed_name: concat(["Bob"]) }.spelled().utf8_lossy()
 }
 
 test named_bob {

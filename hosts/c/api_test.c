@@ -26,7 +26,7 @@ static void test_a_result_outlives_its_input(const readdress_Table *table) {
   assert(strcmp(message + result.size_read, "\r\nHi") == 0);
   memset(message, 0, sizeof message);
 
-  assert(EQUALS(result.visible.headers, "To: ann@new\r\nCc: dee@old\r\n"));
+  assert(EQUALS(result.visible.headers, "To: Ann <ann@new>\r\nCc: dee@old\r\n"));
   assert(EQUALS(result.blind.headers, "Bcc: bo@new\r\n"));
   assert(result.visible.changes.size == 1 && result.blind.changes.size == 1);
 

@@ -1,0 +1,96 @@
+// An entry with no name borrows one from the duplicates that are merged into it.
+
+import ../readdress { Change, Part, Rewritten, rewrite }
+import ../src/moves { Table }
+
+const rules = """
+  move sales.old.example  new.example
+  move bob@old.example    robert@new.example
+  """
+
+fn rewritten(message: [u8]) -> Rewritten { rewrite(Table.parse(rules), message) }
+
+fn sent(message: Str) -> Text { rewritten(message).visible.headers.utf8_lossy() }
+
+test "a merged entry's name is kept, and that adds no change" {
+  result = rewritten("To: robert@new.example\nCc: Bob Ng <bob@old.example>\n").visible
+  expect result.headers == "To: Bob Ng <robert@new.example>\n"
+  expect result.changes == [
+    Change {
+      field: :cc,
+      name: "Bob Ng",
+      old_address: "bob@old.example",
+      new_address: "robert@new.example",
+      merged_into: :to,
+    },
+  ]
+}
+
+test "an entry that has a name keeps it, even one that it couldn't lend" {
+  to = "To:  {each("Robert", `"bob@old.example"`)}  <robert@new.example>\n"
+  expect sent("{to}Cc: Bob Ng <bob@old.example>\n") == to
+}
+
+test "the most direct duplicate lends its name, and among equals the first" {
+  cc = "Cc: Early <robert@new.example>\n"
+  to = "To: bob@old.example, Team: First <ROBERT@new.example>, Second <bob@old.example>;\n"
+  result = rewritten(cc + to).visible
+  expect result.headers == "To: First <robert@new.example>, Team:;\n"
+  expect result.changes.map(change => change.name) == ["Early", "", "First", "Second"]
+}
+
+test "a name is lent as written, and the borrower keeps its comments" {
+  result = sent("""
+    To: (boss) bob@old.example (away), "" <eve@new.example>
+    Cc: (x) "Ng, Bob" (y) <robert@new.example>, =?utf-8?Q?=C3=88ve?= (HR) Roy <eve@sales.old.example>
+    """)
+
+  expect result.lines() == [
+    `To: (boss) "Ng, Bob" <robert@new.example> (away),`,
+    " =?utf-8?Q?=C3=88ve?= (HR) Roy <eve@new.example>",
+  ]
+}
+
+test "an address, a comment and a group's name aren't lent" {
+  top = "To: robert@new.example\nCc: =?utf-8?Q?bob=40old.example?= <bob@old.example>, "
+    + "bob@old.example (Bob Ng), Sales: bob@old.example;"
+  expect sent("{top}\n") == "To: robert@new.example\nCc: Sales:;\n"
+  expect sent("{top}, Bob <bob@old.example>\n") == "To: Bob <robert@new.example>\nCc: Sales:;\n"
+}
+
+test "a name is only lent where its entry is merged" {
+  to = "To: zed@else.example, Zed <zed@else.example>\n"
+  expect sent("From: bob@old.example\nReply-To: bob@old.example, Bob Ng <robert@new.example>\n{to}")
+    == "From: robert@new.example\nReply-To: Bob Ng <robert@new.example>\n{to}"
+}
+
+test "a name that reads as blank is replaced, but never lent" {
+  blank = each(`""`, `" " ""`, "\"\t\"", "=?utf-8?Q??=", "=?utf-8?Q?_?=", "=?latin1?Q?=A0?=")
+  to = "To:  {blank} <robert@new.example>\n"
+  expect sent("{to}Cc: Bob <bob@old.example>\n") == "To: Bob <robert@new.example>\n"
+  expect sent("{to}Cc: {blank} <bob@old.example>\n") == to
+  expect sent("To: bob@old.example, {blank} <bob@old.example>, Bob <bob@old.example>\n")
+    == "To: Bob <robert@new.example>\n"
+}
+
+test "a name is lent whatever its character set, and whatever its comments say" {
+  name = each(concat(["Zo", [0xeb]]), concat(["=?koi8-r?B?4s/C?="]), concat(["B. (b@x) [HR] Ng"]))
+  result = rewritten(concat(["To: robert@new.example\nCc: ", name, " <bob@old.example>\n"]))
+  expect result.visible.headers == concat(["To: ", name, " <robert@new.example>\n"])
+}
+
+test "a header that gains a name is written again, though nothing in it moved" {
+  expect sent("To:  G:<@relay:Robert@new.example.>,a@x;\r\nCc: \"Bob\n Ng\" <@x:bob@old.example>\n")
+    == "To: G: \"Bob Ng\" <@relay:Robert@new.example.>, a@x;\r\n"
+}
+
+test "a blind entry lends its name only to a blind one" {
+  visible = "{each("To", "Cc")}:  robert@new.example\n"
+  result = rewritten(
+    "Bcc: Secret <bob@old.example>, eve@new.example\n{visible}"
+      + "Bcc: Eve <eve@sales.old.example>\nResent-Bcc: bob@old.example, Bob <bob@old.example>\n"
+  )
+  expect result.visible == Part { headers: visible.bytes }
+  expect result.blind.headers
+    == "Bcc: Eve <eve@new.example>\nResent-Bcc: Bob <robert@new.example>\n"
+}
