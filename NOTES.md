@@ -2,6 +2,7 @@
 
 ## Open questions
 - Should a name in a character set that the library can't decode be lent? An `@` that's encoded in one, as in `=?koi8-r?Q?bob=40old?=`, can't be seen. Today it's lent, since refusing them all would lose many real names.
+- Should a name be lent if its encoded word leaves a bracket or a quote open, as `=?utf-8?Q?Sad_:(?=` does? A reader that keeps to RFC 5322 can't parse its header, and would now fail on the borrower's. Today it's lent wherever this library would accept the result.
 
 ## Rules that must always hold
 1. **Only real addresses change.** Text that looks like an address in a name or a comment is never rewritten.

@@ -3,8 +3,10 @@
 
 import ./address { MailboxKey }
 import ./drafts { Draft }
-import ./entries { Entry }
+import ./entries { Entry, spell_entries }
+import ./folding { can_fold }
 import ./headers { Field }
+import ./tokens { tokenize }
 
 // The name that a duplicate would lend to whichever entry stays for its mailbox.
 data Offer { mailbox: MailboxKey, name: List<u8> }
@@ -43,7 +45,9 @@ fn offer(entry: Entry) -> Offer? {
 
   // Such a name is usually the old address.
   if mailbox.display_name().has('@') { return none }
-  Offer { mailbox: mailbox.new_address.key(), name: mailbox.spelled_name() }
+
+  name = mailbox.spelled_name()
+  if can_fold(name) { Offer { mailbox: mailbox.new_address.key(), name } } else { none }
 }
 
 fn first_names(offers: [Offer]) -> Names {
@@ -63,4 +67,19 @@ fn borrow(edit entries: List<Entry>, names: Names) {
       mailbox.borrowed_name = names.get(mailbox.new_address.key())
     }
   }
+
+  // It's better to go without names than to have the message refused or misread.
+  if entries.any(entry => entry.has_borrowed()) and not can_be_sent(entries) {
+    for edit entry in entries {
+      if edit entry is :mailbox(mailbox) { mailbox.borrowed_name = none }
+    }
+  }
+}
+
+// Brackets can make a word too long to fold. And a quotation mark or a bracket in an encoded word,
+// which nothing closed where it was written, can be closed beyond an address in its new company.
+fn can_be_sent(entries: [Entry]) -> Bool {
+  text = spell_entries(entries).join(" ")
+  _ = tokenize(text) catch _ { return false }
+  can_fold(text)
 }

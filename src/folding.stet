@@ -16,6 +16,12 @@ pub fn is_well_folded(header: [u8]) -> Bool {
   })
 }
 
+// Whether each word of this text, after a space, fits on a line.
+pub fn can_fold(text: [u8]) -> Bool {
+  text.size < hard_limit
+    or unbreakable_parts(concat([" ", text])).all(word => word.size <= hard_limit)
+}
+
 // Returns the lines of a header that has each item after a space. An item is broken only if it's
 // the first, or is too long for a line of its own.
 pub fn fold(name: [u8], items: [List<u8>]) -> List<List<u8>> fails HeaderFault {

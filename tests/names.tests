@@ -94,3 +94,44 @@ test "a blind entry lends its name only to a blind one" {
   expect result.blind.headers
     == "Bcc: Eve <eve@new.example>\nResent-Bcc: Bob <robert@new.example>\n"
 }
+
+test "a name is lent only if it can be folded" {
+  top = "To: robert@new.example\nCc: Dr "
+  rest = " <bob@old.example>, Bob <bob@old.example>\n"
+  longest = "x".repeat(997)
+  expect sent("{top}{longest}{rest}") == "To: Dr\n {longest}\n <robert@new.example>\n"
+  expect sent("{top}{longest}x{rest}") == "To: Bob <robert@new.example>\n"
+}
+
+test "an address that's too long to fold with brackets stays bare" {
+  local = "x".repeat(997 - "<@new.example>".size)
+  message = "To: {local}#@new.example\nCc: Al <{local}#@sales.old.example>\n"
+  expect sent(message.replace("#", "")) == "To: Al\n <{local}@new.example>\n"
+  expect sent(message.replace("#", "y")) == "To:\n {local}y@new.example\n"
+}
+
+test "a header that can be copied but not folded again borrows nothing" {
+  to = "To: robert@new.example,\n \"{"{"x".repeat(60)}\\\n ".repeat(20)}\" <a@x>\n"
+  expect sent("{to}Cc: Bob <bob@old.example>\n") == to
+}
+
+test "borrowing never lets an encoded word put a recipient in doubt" {
+  (opener, closer) =
+    each((`=?a?Q?"?=`, `=?a?Q?"?=`), ("=?a?Q?(?=", "[Eve :)]"), ("=?a?Q?[?=", "[HR] Eve"))
+
+  bob = "{opener} <bob@old.example>"
+  eve = "{closer} <eve@sales.old.example>"
+  for (to, lenders) in [
+    ("To: robert@new.example, a@x, {closer} <eve@new.example>\n", "Cc: {bob}\n"),
+    ("To: {opener} <robert@new.example>, a@x, eve@new.example\n", "Cc: {eve}\n"),
+    ("To: robert@new.example, a@x, eve@new.example\n", "Cc: {bob}\nCc: {eve}\n"),
+  ] {
+    expect sent(to + lenders) == to
+  }
+}
+
+test "an encoded word with odd punctuation is lent if that leaves no doubt" {
+  name = each("=?utf-8?Q?Ng,_Bob?=", "=?utf-8?Q?Sad_:(?=", "=?utf-8?Q?(B?= =?utf-8?Q?C)?=")
+  expect sent("To: robert@new.example, a@x (b)\nCc: {name} <bob@old.example>\n")
+    == "To: {name} <robert@new.example>, a@x (b)\n"
+}
