@@ -105,6 +105,17 @@ table Dress | prefix: Str                        | suffix: Str {
   commented | "(ann@old) "                       | ` (a (bo@sales, \)) "b)`
   encoded   | "=?utf-8?Q?bo@sales,_Zo=C3=AB?= <" | ">"
   unquoted  | "ann@old <"                        | ">"
+  bracketed | "<@relay:"                         | ">"
+  blank     | `"" (c) <`                         | "> (d)"
+  named     | "Lee <"                            | ">"
+  titled    | `(a) "Ng, Bo" (b) Jr (c) <`        | "> (d)"
+  disguised | "=?utf-8?Q?ann=40old?= <"          | ">"
+}
+
+table lent_name(dress: Dress) -> Str? {
+  :named  => "Lee"
+  :titled => `"Ng, Bo" (b) Jr`
+  else    => none
 }
 
 // To comes before Cc, and Cc before Bcc, in the order of who is kept.
@@ -163,6 +174,16 @@ fn Line.kind(self) -> Kind {
 
 fn Member.written(self, address: Str) -> Text { "{@dress.prefix}{address}{@dress.suffix}" }
 
+// How it's written if there's a name that it could borrow.
+fn Member.written_with(self, name: Str, address: Str) -> Text {
+  match @dress {
+    :bare | :commented => "{@dress.prefix}{name} <{address}>{@dress.suffix}"
+    :bracketed => "{name} {@written(address)}"
+    :blank => "(c) {name} <{address}> (d)"
+    :quoted | :encoded | :unquoted | :named | :titled | :disguised => @written(address)
+  }
+}
+
 fn Line.written(self, members: [Text]) -> Text {
   list = members.map(member => " {member}").join(",")
   if @is_group { return "{@kind().title}: \"bo@sales\":{list};{@ending.text}" }
@@ -205,6 +226,20 @@ fn kept_seat(rules: [Rule], lines: [Line], seat: Seat) -> Seat {
   rivals.sorted_by(rival => Int(rival.kind))[0]
 }
 
+fn name_for(rules: [Rule], lines: [Line], kept: Seat) -> Text? {
+  var lenders = List<(Kind, Text)>()
+  for at, line in lines {
+    if line.kind().is_blind() and not kept.kind.is_blind() { continue }
+    for place, member in line.members {
+      name = lent_name(member.dress) else continue
+      seat = Seat { kind: line.kind(), line: at, place, person: member.person }
+      if seat != kept and kept_seat(rules, lines, seat) == kept { lenders.push((seat.kind, name)) }
+    }
+  }
+
+  lenders.sorted_by(lender => Int(lender.0)).first()?.1
+}
+
 // Returns the unfolded headers of one part, and its changes.
 fn expected(rules: [Rule], lines: [Line], is_blind: Bool) -> (Text, List<Text>) {
   var headers = "", changes = List<Text>()
@@ -218,7 +253,11 @@ fn expected(rules: [Rule], lines: [Line], is_blind: Bool) -> (Text, List<Text>) 
       kept = kept_seat(rules, lines, seat)
       change = "{line.kind().title} {person.address} {person.after(rules)}"
       if kept == seat {
-        members.push(member.written(person.after(rules)))
+        members.push(match name_for(rules, lines, seat) {
+          some(name) => member.written_with(name, person.after(rules))
+          none => member.written(person.after(rules))
+        })
+
         if person.address != person.after(rules) { changes.push("{change} stays") }
       } else {
         changes.push("{change} {kept.kind.title}")
@@ -301,6 +340,27 @@ test "a header that has only a bystander left is kept, unless that's a comment" 
     plain_line(:to, [:ann_old]),
     Line { choice: each(:to, :cc, :bcc), is_group: each(false, true), members: [member] },
   ])
+}
+
+test "names are borrowed as in the model, wherever three entries for a mailbox stand" {
+  var lines = List<Line>()
+  for person in [Person.ann_new, each(:ann_new, :ann_old), each(:ann_new, :al_in_sales)] {
+    member = Member { person, dress: each(:bare, :named, :titled) }
+    lines.push(Line { choice: each(:to, :cc, :bcc), is_group: false, members: [member] })
+  }
+
+  expect_as_modeled(lines)
+}
+
+test "every dress borrows from every other as in the model, and only within its audience" {
+  borrower = Member { person: :ann_new, dress: each(Dress.all) }
+  lender = Member { person: :ann_old, dress: each(Dress.all) }
+  for kind in Kind.all {
+    expect_as_modeled([
+      Line { choice: :other(kind), is_group: false, members: [borrower] },
+      Line { choice: :other(kind), is_group: true, members: [borrower, lender] },
+    ])
+  }
 }
 
 test "the model has every address header" {
