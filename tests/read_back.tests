@@ -80,6 +80,41 @@ test "a rewritten header has the same entries, names and comments" (
     == before.quotes_and_comments
 }
 
+const name_scraps: List<Text> = [
+  "",
+  "A",
+  `""`,
+  `"B,\" <"`,
+  " (c) ",
+  `(")`,
+  "[)]",
+  "\r\n ",
+  "=?utf-8?Q?",
+  "?=",
+  "=?utf-8?Q?D,_E:?=",
+  "=?utf-8?Q?(?=",
+  `=?utf-8?Q?"?=`,
+]
+
+// Nothing is borrowed from "<…>", so that shows who ought to be listed.
+test "whatever odd name is lent, the same people are read back, and the name is whole or absent" {
+  moves = Table.parse("move old new")
+  to = each("a@new", `(1)"a"(2)@new(3)`, `(1)""<@relay:a@new>`, "G:a@new;", "=?x?Q?(?= <b@x>,a@new")
+  top = "To: {to}, c@x, {each("D", `=?x?Q?"?=`, "[)]")} <d@x>\r\n"
+  unnamed = rewrite(moves, "{top}Cc: <a@old>\r\n") catch _ { return }
+  plain = reading(unnamed.visible.headers).entries
+  first = each(name_scraps)
+  for second in name_scraps {
+    for third in name_scraps {
+      cc = "Cc: {first}{second}{third}<a@old>\r\n"
+      lender = reading(cc) catch _ { continue }
+      named = lender.entries[0].replace("a@old", "a@new")
+      after = reading(rewrite(moves, top + cc).visible.headers).entries
+      expect after == plain or after == plain.map(entry => entry.replace("a@new ", named))
+    }
+  }
+}
+
 const tag_scraps: List<Text> = [
   "A",
   "ë",

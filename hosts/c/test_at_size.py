@@ -47,6 +47,12 @@ def random_entry(rng, number):
     return rng.choice([entry, entry, f"Team {number}: {entry}, v{number}@old.example;"])
 
 
+def random_name(rng):
+    words = " ".join(rng.choices(["Lee,", "<a>", r"\"", r"\\", r"\ x", " ;"], k=rng.randint(1, 30)))
+    encoded = Header("Zoë, <a>", rng.choice(["utf-8", "iso-8859-1"])).encode()
+    return rng.choice([f'"{words}"', encoded, f'(a) {encoded} ({words}) "Lee" (b)'])
+
+
 class PeerTest(unittest.TestCase):
     def test_python_reads_the_same_people_before_and_after(self):
         rng = random.Random(1)
@@ -58,6 +64,15 @@ class PeerTest(unittest.TestCase):
             ]
             self.assertGreaterEqual(len(expected), 10)
             self.assertEqual(read_with_python(rewrite(message)), expected, message)
+
+    def test_python_reads_a_borrowed_name_as_it_read_the_lenders(self):
+        rng = random.Random(2)
+        bare = [f"u{number}@new.example" for number in range(10)]
+        for _ in range(100):
+            lenders = ",".join(f"{random_name(rng)} <{address.replace('new', 'old')}>" for address in bare)
+            expected = [(None, name, local, "new.example") for _, name, local, _ in read_with_python(f"To: {lenders}\n")]
+            self.assertEqual(len(expected), 10)
+            self.assertEqual(read_with_python(rewrite(f"To: {','.join(bare)}\nCc: {lenders}\n")), expected, lenders)
 
 
 # These would run past run_filter's time limit if any step were quadratic.
@@ -80,6 +95,16 @@ class SizeTest(unittest.TestCase):
 
         self.assertTrue(result.replace("\n ", " ") == f"To: {', '.join(new)}\n")
 
+    def test_many_borrowed_names(self):
+        numbers = range(1, 100_001)
+        rules = "".join(f"move u{number}@old.example v{number}@new.example\n" for number in numbers)
+        bare = [f"v{number}@new.example" for number in numbers]
+        lenders = [f"User {number} <u{number}@old.example>" for number in numbers]
+        named = [f"User {number} <v{number}@new.example>" for number in numbers]
+        for to_gap, cc_gap in [(", ", ", "), ("\nTo: ", "\nCc: ")]:
+            result = rewrite(f"To: {to_gap.join(bare)}\nCc: {cc_gap.join(lenders)}\n", rules)
+            self.assertTrue(result.replace("\n ", " ") == f"To: {to_gap.join(named)}\n")
+
     def test_many_headers(self):
         self.assertEqual(rewrite("To: a@old.example\n" * 200_000), "To: a@new.example\n")
 
@@ -89,6 +114,13 @@ class SizeTest(unittest.TestCase):
         for name in ["( " * count + ") " * count] + [word * count for word in words]:
             result = rewrite(f"To: {name}<a@old.example>\n")
             self.assertTrue(result.replace("\n ", " ") == f"To: {name}<a@new.example>\n")
+
+    def test_hostile_lenders(self):
+        count = 500_000
+        blank = '"" ' * count
+        for name in [word * count for word in ["A (b) ", "=?utf-8?Q?a?= ", "=?a?Q?(?= "]]:
+            result = rewrite(f"To: {blank}<a@new.example>\nCc: {name}Z <a@old.example>\n")
+            self.assertTrue(result.replace("\n ", " ") == f"To: {name}Z <a@new.example>\n")
 
     def test_many_rules_and_a_long_envelope(self):
         old = [f"u{number}@old.example" for number in range(1, 100_001)]
