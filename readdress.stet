@@ -5,7 +5,7 @@ must only panic explicitly
 
 part proofs/readdress, proofs/envelope
 
-import ./src/borrowing { borrow_names }
+import ./src/borrowing { are_named, borrow_names }
 import ./src/drafts {
   Draft, are_drafts_of, are_marked, mark_duplicates, moved_drafts, tokenize_headers,
 }
@@ -202,7 +202,9 @@ fn change_to(field: Field, entry: Entry) -> Change? {
 // Whether the result is what the steps give, each by its own claims.
 spec fn is_rewrite_of(moves: Table, message: [u8], rewritten: Rewritten) -> Bool {
   split_headers(message) returns (headers, _) and any moved: List<Draft> {
-    any marked: List<Draft> { are_steps(moves, headers, moved, marked, rewritten) }
+    any marked: List<Draft> {
+      any named: List<Draft> { are_steps(moves, headers, moved, marked, named, rewritten) }
+    }
   }
 }
 
@@ -211,12 +213,14 @@ spec fn are_steps(
   headers: [Header],
   moved: [Draft],
   marked: [Draft],
+  named: [Draft],
   rewritten: Rewritten,
 ) -> Bool {
   (every header in headers { header.is_as_read() })
     and are_drafts_of(moves, headers, moved)
     and are_marked(moved, marked)
-    and are_parts_of(marked, usual_ending(marked), rewritten.visible, rewritten.blind)
+    and are_named(marked, named)
+    and are_parts_of(named, usual_ending(named), rewritten.visible, rewritten.blind)
 }
 
 spec fn is_ending(ending: [u8]) -> Bool { ending == "\n" or ending == "\r\n" }
@@ -240,7 +244,7 @@ spec fn is_written_as(draft: Draft, text: [u8]) -> Bool {
       and every entry in entries { entry.is_merged() or entry is :comments(_) }
   }
 
-  (is_copied and every entry in entries { is_untouched(entry) })
+  (is_copied and every entry in entries { is_untouched(entry) and not entry.has_borrowed() })
     or (unfolded(text) == header.name + ":" + list_text(entries)
       and is_one_header(text)
       and text.last() == '\n')

@@ -3,6 +3,7 @@ part of readdress
 // The rules in NOTES.md, for a whole call of `rewrite`.
 
 import /src/address { Address }
+import /src/borrowing { blind_headers_lend_nothing, only_names_change }
 import /src/drafts {
   Position, are_alike, are_moved, are_visible_drafts, blind_headers_mark_nothing, can_stand_for,
   entries_of, someone_stays, stands_for,
@@ -11,7 +12,8 @@ import /src/entries { is_in_list }
 import /src/headers { are_whole, texts, there_is_one_way_to_split }
 
 // Whether the result has this entry of this header, at the address that the table gives. Either the
-// header was copied, or the entry is in the header that was written for it.
+// header was copied, or the entry is in the header that was written for it, maybe with a borrowed
+// name.
 spec fn is_sent(moves: Table, rewritten: Rewritten, header: Header, entry: Entry) -> Bool {
   part = if header.is_blind() { rewritten.blind } else { rewritten.visible }
   moved = if entry is :mailbox(mailbox) {
@@ -20,7 +22,9 @@ spec fn is_sent(moves: Table, rewritten: Rewritten, header: Header, entry: Entry
     entry
   }
 
-  any text: List<u8> { part.headers.contains(text) and lists(text, header, moved) }
+  any text: List<u8> {
+    part.headers.contains(text) and any name: List<u8>? { lists(text, header, moved.named(name)) }
+  }
 }
 
 spec fn lists(text: [u8], header: Header, entry: Entry) -> Bool {
@@ -76,12 +80,14 @@ pub proof fn nobody_is_lost(moves: Table, message: [u8], at: Size, index: Size) 
     spec headers = split_headers(message).0
     prove every moved: List<Draft> {
       every marked: List<Draft> {
-        if are_steps(moves, headers, moved, marked, rewritten) {
-          is_not_lost(moves, headers, rewritten, at, index)
+        every named: List<Draft> {
+          if are_steps(moves, headers, moved, marked, named, rewritten) {
+            is_not_lost(moves, headers, rewritten, at, index)
+          }
         }
       }
     } by {
-      steps_lose_nobody(moves, headers, moved, marked, rewritten, at, index)
+      steps_lose_nobody(moves, headers, moved, marked, named, rewritten, at, index)
     }
   }
 }
@@ -91,11 +97,12 @@ proof fn steps_lose_nobody(
   headers: [Header],
   moved: [Draft],
   marked: [Draft],
+  named: [Draft],
   rewritten: Rewritten,
   at: Size,
   index: Size,
 ) {
-  require are_steps(moves, headers, moved, marked, rewritten)
+  require are_steps(moves, headers, moved, marked, named, rewritten)
 
   claim is_not_lost(moves, headers, rewritten, at, index)
 
@@ -112,10 +119,12 @@ proof fn steps_lose_nobody(
         }
       } by {
         prove are_moved(moves, entries_of(headers[keeper.header]), moved[keeper.header].entries)
-        what_stays_is_sent(moves, headers, moved, marked, rewritten, keeper.header, keeper.entry)
+        what_stays_is_sent(
+          moves, headers, moved, marked, named, rewritten, keeper.header, keeper.entry,
+        )
       }
     } else if entry is :no_domain(_) {
-      what_stays_is_sent(moves, headers, moved, marked, rewritten, at, index)
+      what_stays_is_sent(moves, headers, moved, marked, named, rewritten, at, index)
     }
   }
 }
@@ -125,11 +134,12 @@ proof fn what_stays_is_sent(
   headers: [Header],
   moved: [Draft],
   marked: [Draft],
+  named: [Draft],
   rewritten: Rewritten,
   at: Size,
   index: Size,
 ) {
-  require are_steps(moves, headers, moved, marked, rewritten)
+  require are_steps(moves, headers, moved, marked, named, rewritten)
   require at < marked.size and index < marked[at].entries.size
   require marked[at].entries[index] is :mailbox(_) | :no_domain(_)
     and not marked[at].entries[index].is_merged()
@@ -137,21 +147,18 @@ proof fn what_stays_is_sent(
   claim index < entries_of(headers[at]).size
     and is_sent(moves, rewritten, headers[at], entries_of(headers[at])[index])
 
-  spec draft = marked[at]
-  spec ending = usual_ending(marked)
+  spec draft = named[at]
+  spec ending = usual_ending(named)
   spec text = written(draft, ending).headers
   prove are_moved(moves, entries_of(headers[at]), moved[at].entries)
-  prove draft.entries[index] == moved[at].entries[index]
+  only_names_change(marked, named, at)
+  spec name = if draft.entries[index] is :mailbox(mailbox) { mailbox.borrowed_name } else { none }
+  prove draft.entries[index] == moved[at].entries[index].named(name)
   written_header_lists(draft, text, index)
   if draft.header.is_blind() {
-    is_in_part(marked.filter(other => other.header.is_blind()), ending, rewritten.blind, draft)
+    is_in_part(named.filter(other => other.header.is_blind()), ending, rewritten.blind, draft)
   } else {
-    is_in_part(
-      marked.filter(other => not other.header.is_blind()),
-      ending,
-      rewritten.visible,
-      draft,
-    )
+    is_in_part(named.filter(other => not other.header.is_blind()), ending, rewritten.visible, draft)
   }
 }
 
@@ -196,22 +203,27 @@ pub proof fn blind_copies_are_never_revealed(moves: Table, message: [u8], withou
     if are_visible_headers(headers, shown) {
       prove every moved: List<Draft> {
         every marked: List<Draft> {
-          if are_steps(moves, headers, moved, marked, rewritten) {
-            rewritten.visible == alone.visible
+          every named: List<Draft> {
+            if are_steps(moves, headers, moved, marked, named, rewritten) {
+              rewritten.visible == alone.visible
+            }
           }
         }
       } by {
         prove every shown_moved: List<Draft> {
           every shown_marked: List<Draft> {
-            if are_steps(moves, shown, shown_moved, shown_marked, alone) {
-              rewritten.visible == alone.visible
+            every shown_named: List<Draft> {
+              if are_steps(moves, shown, shown_moved, shown_marked, shown_named, alone) {
+                rewritten.visible == alone.visible
+              }
             }
           }
         } by {
           spec places = visible_places(headers)
           drafts_are_alike(moves, headers, moved, shown, shown_moved)
           blind_headers_mark_nothing(moved, marked, places, shown_moved, shown_marked)
-          parts_are_alike(marked, places, shown_marked, rewritten, alone)
+          blind_headers_lend_nothing(marked, named, places, shown_marked, shown_named)
+          parts_are_alike(named, places, shown_named, rewritten, alone)
         }
       }
     }

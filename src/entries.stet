@@ -289,17 +289,46 @@ fn reworded(tokens: [Token], text: [u8]) -> List<Token> {
 // Puts `name` just before a mailbox's "<", in place of any words that are there. It has a space on
 // both sides, which RFC 2047 needs around an encoded word.
 fn renamed(tokens: [Token], name: [u8]) -> List<Token> {
-  spaced_name = [space, Token { kind: :atom, text: name }, space]
+  // **A borrowed name changes no address,** and no route or comment.
+  claim words(result) == [atom(name)] + bracketed_words(tokens)
+  claim comments_in(result) == comments_in(tokens)
+
+  (before, rest) = split_at_bracket(tokens)
+  before + [space, Token { kind: :atom, text: name }, space] + rest
+}
+
+// Returns the comments and spaces before a mailbox's "<", and all that's from there on. An address
+// with no brackets gains them.
+fn split_at_bracket(tokens: [Token]) -> (List<Token>, List<Token>) {
+  claim words(result.0).is_empty() and words(result.1) == bracketed_words(tokens)
+  claim comments_in(result.0) + comments_in(result.1) == comments_in(tokens)
+
   if find_kind(tokens, :open_angle) is some(open) {
-    return tokens[..open].filter(token => token.is_filler()) + spaced_name + tokens[open..]
+    prove comments_in(tokens) == comments_in(tokens[..open]) + comments_in(tokens[open..])
+    prove comments_in(fillers(tokens[..open])) == comments_in(tokens[..open])
+    return (tokens[..open].filter(token => token.is_filler()), copy tokens[open..])
   }
 
   (start, end) = word_range(tokens)
-  tokens[..start] + spaced_name + [open_angle] + tokens[start..end] + [close_angle] + tokens[end..]
+  prove tokens == tokens[..start] + tokens[start..end] + tokens[end..]
+  prove words(tokens) == words(tokens[start..end])
+  prove comments_in(tokens)
+    == comments_in(tokens[..start]) + comments_in(tokens[start..end]) + comments_in(tokens[end..])
+  (copy tokens[..start], in_brackets(tokens[start..end]) + tokens[end..])
+}
+
+fn in_brackets(tokens: [Token]) -> List<Token> {
+  claim words(result) == [open_angle] + words(tokens) + [close_angle]
+  claim comments_in(result) == comments_in(tokens)
+
+  [open_angle] + tokens + [close_angle]
 }
 
 // From the first word to the last, which leaves out the comments and spaces around them.
 fn word_range(tokens: [Token]) -> (Size, Size) {
+  claim result.0 <= result.1 <= tokens.size
+  claim words(tokens[..result.0]).is_empty() and words(tokens[result.1..]).is_empty()
+
   start = tokens.find_where(token => not token.is_filler()) else return (0, 0)
   last = tokens.find_last_where(token => not token.is_filler()) else start
   (start, last + 1)
@@ -332,6 +361,7 @@ pub spec fn Entry.is_as_read(self) -> Bool {
       and mailbox.address == address
       and mailbox.new_address == address
       and mailbox.merged_into is none
+      and mailbox.borrowed_name is none
     :comments(tokens) | :group_end(tokens) => every token in tokens {
       token.kind is :space | :comment
     }
@@ -348,8 +378,17 @@ spec fn fillers(tokens: [Token]) -> [Token] {
   tokens.filter(token => token.kind is :space | :comment)
 }
 
+spec fn comments_in(tokens: [Token]) -> [Token] { tokens.filter(token => token.kind is :comment) }
+
 spec fn words(tokens: [Token]) -> [Token] {
   tokens.filter(token => token.kind is not :space | :comment)
+}
+
+// A mailbox's words from its "<" on, as if it had brackets.
+spec fn bracketed_words(tokens: [Token]) -> [Token] {
+  open = tokens.find_where(token => token.kind is :open_angle)
+    else return [open_angle] + words(tokens) + [close_angle]
+  words(tokens[open..])
 }
 
 spec fn atom(text: [u8]) -> Token { Token { kind: :atom, text } }
@@ -409,4 +448,8 @@ pub spec fn Entry.moved_to(self, new_address: Address) -> Entry {
 
 pub spec fn Entry.merged(self, merged_into: Field?) -> Entry {
   if self is :mailbox(mailbox) { :mailbox(Mailbox { ..mailbox, merged_into }) } else { self }
+}
+
+pub spec fn Entry.named(self, borrowed_name: List<u8>?) -> Entry {
+  if self is :mailbox(mailbox) { :mailbox(Mailbox { ..mailbox, borrowed_name }) } else { self }
 }

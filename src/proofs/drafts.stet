@@ -44,7 +44,7 @@ spec fn are_merged_together(one: Position, other: Position) -> Bool {
 }
 
 // Whether these are one mailbox once they've moved, in headers that are merged together.
-spec fn are_rivals(drafts: [Draft], one: Position, other: Position) -> Bool {
+pub spec fn are_rivals(drafts: [Draft], one: Position, other: Position) -> Bool {
   are_merged_together(one, other)
     and mailbox_at(drafts, one) is some(first)
     and mailbox_at(drafts, other) is some(second)
