@@ -35,8 +35,6 @@ pub fn borrow_names(take drafts: List<Draft>) -> List<Draft> {
       some(:bcc) => borrow(edit draft.entries, blind)
       else => borrow(edit draft.entries, first_names(offers_by(draft.entries)))
     }
-
-    prove is_named(given, given[at], draft)
   }
 
   named
@@ -46,9 +44,7 @@ fn offers_in(drafts: [Draft], field: Field) -> List<Offer> {
   claim result == offers_from(drafts, field)
 
   var offers = List<Offer>()
-  for at, draft in drafts {
-    invariant offers == offers_from(drafts[..at], field)
-
+  for draft in drafts {
     if draft.header.field == field { offers.append(offers_by(draft.entries)) }
   }
 
@@ -76,9 +72,7 @@ fn first_names(offers: [Offer]) -> Names {
   claim are_first_names(offers, result)
 
   var names = Names()
-  for at, offer in offers {
-    invariant are_first_names(offers[..at], names)
-
+  for offer in offers {
     if not names.has(offer.mailbox) { names[offer.mailbox] = offer.name }
   }
 
@@ -105,8 +99,6 @@ fn borrow(edit entries: List<Entry>, names: Names) {
     for edit entry in entries {
       if edit entry is :mailbox(mailbox) { mailbox.borrowed_name = none }
     }
-
-    prove entries == old entries
   }
 }
 

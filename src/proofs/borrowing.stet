@@ -12,8 +12,6 @@ pub proof fn only_names_change(drafts: [Draft], named: [Draft], at: Size) {
   claim every index, entry in drafts[at].entries {
     named[at].entries[index].named(none) == entry.named(none)
   }
-
-  prove is_named(drafts, drafts[at], named[at])
 }
 
 // Whether the entry at `lender` was merged away, and came with this name for the same mailbox.
@@ -48,14 +46,6 @@ pub proof fn a_name_comes_from_a_duplicate(
     an_offer_has_a_place(drafts, :cc, made)
     an_offer_has_a_place(drafts, :bcc, made)
     an_offer_has_an_entry(draft.entries, made)
-    prove every lender: Position {
-      if makes_offer(drafts, lender, made)
-          and (lender.header == borrower.header
-            or (lender.field is :to | :cc and borrower.field is :to | :cc)
-            or (lender.field is :bcc and borrower.field is :bcc)) {
-        is_lender(drafts, lender, borrower, name)
-      }
-    }
 
     prove every entry in 0..draft.entries.size {
       if is_offer_of(draft.entries[entry], made) {
@@ -90,9 +80,6 @@ proof fn an_offer_has_a_place(drafts: [Draft], field: Field, made: Offer) {
     spec header = drafts.size - 1
     an_offer_has_a_place(drafts[..header], field, made)
     an_offer_has_an_entry(last.entries, made)
-    prove every lender: Position {
-      if makes_offer(drafts[..header], lender, made) { makes_offer(drafts, lender, made) }
-    }
 
     prove every entry in 0..last.entries.size {
       if last.header.field == field and is_offer_of(last.entries[entry], made) {
@@ -115,12 +102,12 @@ pub proof fn blind_headers_lend_nothing(
 
   claim are_visible_drafts(named, places, shown_named)
 
+  // A visible header takes offers only from To, from Cc or from itself.
   offers_are_alike(drafts, places, shown, :to)
+
+  // Those from Cc come after those from To, in both messages.
   offers_are_alike(drafts, places, shown, :cc)
   prove every at, place in places { are_alike(named[place], shown_named[at]) } by {
-    prove offers_to(drafts, drafts[place]) == offers_to(shown, shown[at])
-    prove is_named(drafts, drafts[place], named[place])
-      and is_named(shown, shown[at], shown_named[at])
     spec entries = shown[at].entries
     spec offers = offers_to(shown, shown[at])
     prove every one: Names {
