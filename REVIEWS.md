@@ -50,3 +50,41 @@ NOTES.md or README.md allows each of these, but each could hurt a user.
 - **An unquoted comma lends half a name.** `To: robert@new.example` with `Cc: Ng, Bob <bob@old.example>` gives `To: Bob <robert@new.example>` and `Cc: Ng`.
 - **A target with its domain left off is taken for a domain.** The rule `move bob@old.example robert` is accepted, and sends Bob to `bob@robert`.
 - **A move can list someone in both Resent-To and Resent-Cc,** as `Resent-To: bob@old.example` with `Resent-Cc: robert@new.example` does.
+
+## 2027-01-08, second review, at cd6cef8
+This looked where the first didn't: at tables, the envelope, the C interface, memory, and names that aren't UTF-8. The code hasn't changed, so the first review's bugs are still open. The inputs use examples/moves.txt unless they say otherwise.
+
+**Tried, with nothing wrong:**
+- 6,000 random tables with chains, exceptions, tags and quoted local parts. Each gave the known answer both in an envelope and in a header, drawn from the 13 visible ones.
+- 50,000 damaged tables, messages and envelopes from C, on each of 8 threads with 96 KB stacks. The threads agreed, and so did `build` and `release`. Valgrind found no leak, bad access or race in shorter runs.
+- 558 memory limits under `readdress_TRY`. Each call stopped cleanly or gave the same answer as with no limit.
+- 32 hostile shapes of header and envelope, at 1 and 4 MB. Time grew about in step, to 2 s. The worst header took 276 bytes for each of its own, near README.md's "some 250".
+
+### Bugs
+**3. A `[` in one name and a `]` in a later one delete the recipients between them.**
+
+    To: robert@new.example
+    Cc: Mary [Sales <mary@else.example>, zed@else.example, Bob [HR] <bob@old.example>
+
+It should be refused, as it is without `[HR]`, or else Mary and Zed should stay in Cc. README.md says that a header whose addresses are in doubt fails the call, and NOTES.md that nobody is lost. Neither gives `[…]` in a name as a way to hide commas and addresses. The program exits with 0 and gives just `To: robert@new.example`. The one change is Bob's, with the other two inside his name. Both of Python's parsers find Zed in the input, and Go refuses it.
+
+It needs no typing mistake. NOTES.md says that names may be in any character set, and in Shift_JIS the second byte of `ー` is `[`, and that of `望` is `]`. With this in Shift_JIS, Mary and Zed are deleted in the same way, though they stay if it's in UTF-8 or EUC-JP, or if the names are quoted:
+
+    To: robert@new.example
+    Cc: マリー <mary@else.example>, zed@else.example, 望月 <bob@old.example>
+
+The same happens in Bcc, where the blind part then has no header. With no merge, a move is missed instead: `To: Ann [Sales <ann@old.example>, Zed [HR] <zed@else.example>` comes back unchanged. Unlike bug 1, none of these has an encoded word.
+
+**4. Some names in Shift_JIS or Big5 get their message refused, or aren't lent.** This is minor, and the fault may be in NOTES.md's "any character set".
+
+`To: "許功蓋" <bob@old.example>` in Big5 should be accepted by that rule, and Bob moved. It's refused for an unclosed quotation mark, as is `"山田 能"` in Shift_JIS. Both end in a byte that's `\` in ASCII. And `To: robert@new.example` with `Cc: "山田　太郎" <bob@old.example>` in Shift_JIS should lend the name, which has no `@`. The program drops it. The second byte of its wide space is `@` in ASCII.
+
+### For the owner to decide
+- **Following README.md's advice on memory can abort the relay.** Take its first C example, and put the call inside `readdress_TRY` with a limit, as it suggests. The first good message then aborts at `readdress_drop_Rewritten`, with `free(): invalid pointer`. It works if the drop is inside `readdress_TRY` too, with the same heap. That's Stet's rule, but README.md doesn't give it, and hosts/c/api_test.c shows only a call that runs out.
+- **A missing comma can delete a recipient,** and not just hide one as the first review found. `To: robert@new.example` with `Cc: mary@else.example Bob <bob@old.example>` gives no Cc.
+- **A good recipient can be merged into a bad spelling.** The envelope `<robert@new.example.>`, `<bob@old.example>` has one delivery, `<robert@new.example.>`. SMTP doesn't allow that dot, so a server that refuses it loses Bob's copy too. The first one's source route is kept for both in the same way.
+- **An exception is missed if the address looks the same but isn't.** With `keep zoë@sales.old.example`, both `ZOË@` and a `zoë@` with a combining accent move to `new.example`. So does Dee, if a no-break space is pasted before her address in a header.
+- **`keep dee` is taken for a domain,** so the table is accepted and Dee moves. A table that's cut short is accepted too: `move sales.old.example new` sends Sales to `@new`.
+- **An encoded word with a raw space is read as plain words.** `Cc: =?utf-8?Q?Ng, Bob?= <bob@old.example>` lends `Bob?=` and leaves `Cc: =?utf-8?Q?Ng`. In `=?utf-8?Q?Zed for <bob@old.example>, HR?= <zed@else.example>`, Bob's address is rewritten. Python's newer parser reads each as one name, and Go doesn't.
+- **A name can be lent that shows nothing, or shows the old address.** One that's only a direction mark is lent, and so is `Bob (bob@old.example) Ng`.
+- **The sample filter loses the envelope if OUT is also the blind file,** and exits with 0.
