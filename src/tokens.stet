@@ -33,6 +33,11 @@ pub fn tokenize(value: [u8]) -> List<Token> fails HeaderFault {
     every token in result { is_whole(token.kind, token.text) }
   }
 
+  // **Nothing else can hide an address,** apart from an encoded word.
+  claim if succeeds {
+    every token in result { hides_no_address(token) }
+  }
+
   var tokens = List<Token>(), rest = value
   while not rest.is_empty() {
     (kind, size) = first_token(rest)
@@ -270,6 +275,12 @@ pub spec fn is_whole(kind: Kind, text: [u8]) -> Bool {
     :open_angle => text == "<"
     :close_angle => text == ">"
   }
+}
+
+// Whether each "@" and "<" in the token is read as one, or else is quoted, commented or encoded.
+spec fn hides_no_address(token: Token) -> Bool {
+  token.kind is :at_sign | :open_angle | :quoted | :comment | :loose_word
+    or every byte in token.text { byte is not '@' | '<' }
 }
 
 spec fn is_special(byte: u8) -> Bool {

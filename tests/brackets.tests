@@ -62,3 +62,20 @@ test "an envelope's item is one address, so its brackets may hold anything" {
   item = each("mary@[a@b]", "<mary@[<]>")
   expect rewrite_envelope(Table.parse(rules), "", [item.bytes]).deliveries == [copy item.bytes]
 }
+
+test "whatever signs two names have, everyone from one to the other stays, or it's refused" {
+  // Quotes and parentheses are left out, since a pair of them does make one name of it all.
+  signs: List<Text> = ["", "[", "]", "[]", "][", "[[", `[\`, `\]`, "[,", "[:", ";]", "<", ">"]
+  first = each("Mary # <mary@x>", "mary@#1", "# <root>")
+  between = each("", "zed@x, ", "Zed <zed@x>, ", "Team: zed@x;, ")
+  for one in signs {
+    for other in signs {
+      staying = "{first.replace("#", one)}, {between}"
+      message = "To: robert@new.example\nCc: {staying}Bob {other} <bob@old.example>\n"
+      result = sent(message) catch _ { continue }
+      for address in ["<mary@x>", "<root>", "zed@x"] {
+        expect result.contains(address) == staying.contains(address)
+      }
+    }
+  }
+}
