@@ -12,4 +12,5 @@ pub table HeaderFault  | message: Str {
   bare_carriage_return | "a carriage return has no line feed after it"
   cannot_fold          | "a word is too long for a line of 998 bytes"
   two_readings         | "an encoded word overlaps a quoted string or a comment"
+  bracketed_address    | "square brackets hold an \"@\" or a \"<\""
 }

@@ -46,6 +46,7 @@ pub fn tokenize(value: [u8]) -> List<Token> fails HeaderFault {
   }
 
   if has_two_readings(value, tokens) { fail :two_readings }
+  if tokens.any(has_bracketed_address) { fail :bracketed_address }
   tokens
 }
 
@@ -65,6 +66,11 @@ pub fn tokenize_plain(value: [u8]) -> List<Token> fails HeaderFault {
   }
 
   tokens
+}
+
+// A "[" that's left open in one entry can close in a later one, and take in everyone between them.
+fn has_bracketed_address(token: Token) -> Bool {
+  token.kind is :literal and token.text.any(byte => byte is '@' | '<')
 }
 
 // A reader that keeps to RFC 5322 lets a quotation mark or a bracket in a loose word open

@@ -25,7 +25,7 @@ fn mary_zed_and_bob(field: Str, mary: [u8], bob: [u8]) -> List<u8> {
 
 test "a bracket that closes in a later name gets the message refused" {
   message = mary_zed_and_bob(each("Cc", "Bcc"), "Mary [Sales", "Bob [HR]")
-  expect sent(message) fails BadHeader { line: 2, .. }
+  expect sent(message) fails BadHeader { line: 2, fault: :bracketed_address }
 }
 
 test "so do names that have the bytes of brackets in Shift_JIS, and none in UTF-8" {
