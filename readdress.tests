@@ -1,6 +1,6 @@
 const rules = """
-  move sales.old new
-  keep dee@sales.old
+  move sales new
+  keep dee@sales
   move ann@old new
   move bob@old robert@new
   move same@old OLD
@@ -11,10 +11,10 @@ fn rewritten(message: [u8]) -> Rewritten { rewrite(Table.parse(rules), message) 
 fn sent(message: Str) -> Text { rewritten(message).visible.headers.utf8_lossy() }
 
 test "addresses move as the table says, and each move is listed" {
-  result = rewritten("To: Al@Sales.Old,dee@sales.old, Bob <bob@old>, cy@old, same@old\r\n").visible
-  expect result.headers == "To: Al@new, dee@sales.old, Bob <robert@new>, cy@old, same@old\r\n"
+  result = rewritten("To: Al@Sales,dee@sales, Bob <bob@old>, cy@old, same@old\r\n").visible
+  expect result.headers == "To: Al@new, dee@sales, Bob <robert@new>, cy@old, same@old\r\n"
   expect result.changes == [
-    Change { field: :to, old_address: "Al@Sales.Old", new_address: "Al@new" },
+    Change { field: :to, old_address: "Al@Sales", new_address: "Al@new" },
     Change { field: :to, name: "Bob", old_address: "bob@old", new_address: "robert@new" },
   ]
 }
@@ -81,7 +81,8 @@ test "every address header is rewritten, and a blind one is set apart" {
 }
 
 test "other headers, untouched ones and the body are left alone" {
-  top = "Return-Path: <ann@old>\nSubject: (\"ann@old {"x".repeat(99)}\nTO :cy@old ,,\n\t dee@sales.old\n"
+  top =
+    "Return-Path: <ann@old>\nSubject: (\"ann@old {"x".repeat(99)}\nTO :cy@old ,,\n\t dee@sales\n"
   result = rewritten("{top}\nTo: ann@old\n")
   expect result.visible.headers == top
     and result.visible.changes == []
@@ -91,7 +92,7 @@ test "other headers, untouched ones and the body are left alone" {
 test "a long header is folded with its own line ending, whether or not anyone moved" {
   newline = each("\n", "\r\n")
   local = "x".repeat(40)
-  expect sent("To: a{local}@{each("new", "sales.old")},b{local}@new{newline}")
+  expect sent("To: a{local}@{each("new", "sales")},b{local}@new{newline}")
     == "To: a{local}@new,{newline} b{local}@new{newline}"
 }
 
@@ -163,8 +164,8 @@ test "a blind copy gives way to a visible one, and lends it nothing" {
 }
 
 test "an address can't forge a line in the list of changes" {
-  change = rewritten("To: \"a\u{2028}b\u{202e}\"@sales.old\n").visible.changes[0]
-  expect change.old_address == "a\u{fffd}b\u{fffd}@sales.old"
+  change = rewritten("To: \"a\u{2028}b\u{202e}\"@sales\n").visible.changes[0]
+  expect change.old_address == "a\u{fffd}b\u{fffd}@sales"
   expect change.new_address == "a\u{fffd}b\u{fffd}@new"
 }
 

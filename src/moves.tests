@@ -21,7 +21,8 @@ test "a mailbox's rule beats its domain's, whichever comes first" {
 }
 
 test "a mailbox can leave a domain that's kept" {
-  expect destination("keep old\nmove ann@old new", "ann", "old") == "ann@new"
+  expect destination("keep old.test\nmove ann@old.test new.test", "ann", "old.test")
+    == "ann@new.test"
 }
 
 test "a domain's rule covers that domain alone" {

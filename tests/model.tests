@@ -7,38 +7,38 @@ import ../src/moves { BadRule, RuleFault, Table }
 
 // There are few people, so that they often meet.
 table Person        | address: Str {
-  ann_old           | "ann@old"
-  ann_in_sales      | "ANN@Sales"
-  al_in_sales       | "al@sales"
-  ann_new           | "ann@NEW"
-  bo_in_sales       | "bo@sales"
-  bo_new            | "bo@new"
-  bo_old            | "bo@old"
-  dee_in_sales      | "dee@sales"
-  dee_new           | "dee@new"
-  ann_x_old         | "ann+X@old"
-  ann_x_y_old       | "Ann+x+y@old"
-  ann_x_new         | "ann+x@new"
-  al_x_in_sales     | "al+x@sales"
-  dee_plus_in_sales | "dee+@sales"
-  plus_x_old        | "+x@old"
-  plus_x_y_old      | "+x+y@old"
+  ann_old           | "ann@old.test"
+  ann_in_sales      | "ANN@Sales.test"
+  al_in_sales       | "al@sales.test"
+  ann_new           | "ann@NEW.test"
+  bo_in_sales       | "bo@sales.test"
+  bo_new            | "bo@new.test"
+  bo_old            | "bo@old.test"
+  dee_in_sales      | "dee@sales.test"
+  dee_new           | "dee@new.test"
+  ann_x_old         | "ann+X@old.test"
+  ann_x_y_old       | "Ann+x+y@old.test"
+  ann_x_new         | "ann+x@new.test"
+  al_x_in_sales     | "al+x@sales.test"
+  dee_plus_in_sales | "dee+@sales.test"
+  plus_x_old        | "+x@old.test"
+  plus_x_y_old      | "+x+y@old.test"
 }
 
 // What a rule can name.
 table Place       | text: Str {
-  old_domain      | "old"
-  sales_domain    | "sales"
-  new_domain      | "new"
-  new_in_capitals | "NEW"
-  ann_old         | "Ann@old"
-  ann_new         | "ann@new"
-  al_in_sales     | "al@sales"
-  bo_new          | "bo@new"
-  dee_in_sales    | "dee@sales"
-  ann_x_old       | "ann+x@old"
-  ann_x_new       | "ann+x@new"
-  plus_x_old      | "+x@old"
+  old_domain      | "old.test"
+  sales_domain    | "sales.test"
+  new_domain      | "new.test"
+  new_in_capitals | "NEW.test"
+  ann_old         | "Ann@old.test"
+  ann_new         | "ann@new.test"
+  al_in_sales     | "al@sales.test"
+  bo_new          | "bo@new.test"
+  dee_in_sales    | "dee@sales.test"
+  ann_x_old       | "ann+x@old.test"
+  ann_x_new       | "ann+x@new.test"
+  plus_x_old      | "+x@old.test"
 }
 
 // A rule with no target keeps its source.
@@ -99,17 +99,17 @@ fn rule_for(rules: [Rule], source: Str) -> Rule? {
 }
 
 // What's written around an address.
-table Dress | prefix: Str                        | suffix: Str {
-  bare      | ""                                 | ""
-  quoted    | `"ann@old, \"<bo@sales>\"" <`      | ">"
-  commented | "(ann@old) "                       | ` (a (bo@sales, \)) "b)`
-  encoded   | "=?utf-8?Q?bo@sales,_Zo=C3=AB?= <" | ">"
-  unquoted  | "ann@old <"                        | ">"
-  bracketed | "<@relay:"                         | ">"
-  blank     | `"" (c) <`                         | "> (d)"
-  named     | "Lee <"                            | ">"
-  titled    | `(a) "Ng, Bo" (b) Jr (c) <`        | "> (d)"
-  disguised | "=?utf-8?Q?ann=40old?= <"          | ">"
+table Dress | prefix: Str                             | suffix: Str {
+  bare      | ""                                      | ""
+  quoted    | `"ann@old.test, \"<bo@sales.test>\"" <` | ">"
+  commented | "(ann@old.test) "                       | ` (a (bo@sales.test, \)) "b)`
+  encoded   | "=?utf-8?Q?bo@sales.test,_Zo=C3=AB?= <" | ">"
+  unquoted  | "ann@old.test <"                        | ">"
+  bracketed | "<@relay:"                              | ">"
+  blank     | `"" (c) <`                              | "> (d)"
+  named     | "Lee <"                                 | ">"
+  titled    | `(a) "Ng, Bo" (b) Jr (c) <`             | "> (d)"
+  disguised | "=?utf-8?Q?ann=40old?= <"               | ">"
 }
 
 table lent_name(dress: Dress) -> Str? {
@@ -153,8 +153,8 @@ table Ending | text: Str {
 table Bystander | text: Str {
   local_name    | "root"
   null_address  | "<>"
-  quoted_name   | `"ann@old"`
-  comment       | "(ann@old)"
+  quoted_name   | `"ann@old.test"`
+  comment       | "(ann@old.test)"
 }
 
 // A member's bystander is the next entry of its list.
@@ -186,7 +186,9 @@ fn Member.written_with(self, name: Str, address: Str) -> Text {
 
 fn Line.written(self, members: [Text]) -> Text {
   list = members.map(member => " {member}").join(",")
-  if @is_group { return "{@kind().title}: \"bo@sales\":{list};{@ending.text}" }
+  if @is_group {
+    return "{@kind().title}: \"bo@sales.test\":{list};{@ending.text}"
+  }
 
   is_emptied = members.all(member => member == Bystander.comment.text)
   if is_emptied { "" } else { "{@kind().title}:{list}{@ending.text}" }
@@ -330,7 +332,7 @@ test "an address's rule, its owner's and its domain's apply as in the model, whi
     rules.push(Rule { source, target })
   }
 
-  people = Person.all.filter(person => person.address.ends_with("@old"))
+  people = Person.all.filter(person => person.address.ends_with("@old.test"))
   expect_as_modeled(people.map(person => plain_line(:to, [person])), acceptable(rules))
 }
 
@@ -371,7 +373,7 @@ test "the model has every address header" {
 test "what's visible is the same as with no Bcc at all" (lines: Lines) {
   moves = table_of(usual_rules)
   without = message(lines.filter(line => not line.kind().is_blind()))
-  for last in ["", "To: bo@sales", "Subject: hi"] {
+  for last in ["", "To: bo@sales.test", "Subject: hi"] {
     expect rewrite(moves, message(lines) + last).visible == rewrite(moves, without + last).visible
   }
 }
@@ -386,7 +388,7 @@ test "no blind header shows, wherever it stands and however the lines end" {
   ending = each(Ending.all)
   for kind in Kind.all.filter(kind => not kind.is_blind()) {
     shown = Line { ..plain_line(kind, [:ann_new, :ann_new, :bo_in_sales]), ending }
-    last = "{kind.title}: ann@new"
+    last = "{kind.title}: ann@new.test"
     without = rewrite(moves, message([shown]) + last).visible
     expect rewrite(moves, message([blind, shown]) + last).visible == without
     expect rewrite(moves, message([shown, blind]) + last).visible == without
@@ -395,11 +397,11 @@ test "no blind header shows, wherever it stands and however the lines end" {
 }
 
 const scraps: List<Text> = [
-  "ann@old",
-  "ann@new",
-  "<al@sales>",
-  ", ann@old,",
-  ", bo@sales",
+  "ann@old.test",
+  "ann@new.test",
+  "<al@sales.test>",
+  ", ann@old.test,",
+  ", bo@sales.test",
   "\nCc:",
   "\n ",
   " ",
@@ -428,18 +430,18 @@ type Scraps = List<Scrap> where it.size <= 8
 test "whatever odd header is accepted, its rewrite is final" (picks: Scraps) {
   moves = table_of(usual_rules)
   value = picks.map(pick => scraps[pick]).join("")
-  once = rewrite(moves, "To: ann@old, {value}\n") catch _ { return }
+  once = rewrite(moves, "To: ann@old.test, {value}\n") catch _ { return }
   twice = rewrite(moves, once.visible.headers)
   expect twice.visible.headers == once.visible.headers and twice.visible.changes == []
 }
 
 // What's written around an address in an envelope. Some of it leaves no domain, or is unreadable.
-table Wrapper | prefix: Str     | suffix: Str {
-  bare        | ""              | ""
-  bracketed   | "<"             | ">"
-  routed      | "<@old,@sales:" | ">"
-  no_domain   | `<"`            | `">`
-  named       | "Ann <"         | ">"
+table Wrapper | prefix: Str               | suffix: Str {
+  bare        | ""                        | ""
+  bracketed   | "<"                       | ">"
+  routed      | "<@old.test,@sales.test:" | ">"
+  no_domain   | `<"`                      | `">`
+  named       | "Ann <"                   | ">"
 }
 
 data Item { person: Person, wrapper: Wrapper }
