@@ -74,3 +74,34 @@ test "a rule that would silently miss its mailbox is refused" {
 
 expect BadRule { line: 2, fault: :bad_name }.message()
   == "line 2: an address or a domain is malformed"
+
+test "a rule that has lost its domain, or a part of it, is refused" {
+  rule = each(
+    "move bob@old.example robert",
+    "move bob@old.example robert@new",
+    "move bob@old.example robert.ng@new.",
+    "move sales.old.example new.",
+    "move old.example -",
+    "keep dee",
+    "keep dee.",
+  )
+  expect fault(rule)?.line == 1
+  expect fault("move a b\n{rule}")?.line == 2
+}
+
+test "a domain needs no dot otherwise" {
+  rule = each(
+    "move localhost new.example",
+    "move old new",
+    "move old. new",
+    "move ann@old new",
+    "move ann.lee@old. ann@new",
+    "keep root@localhost",
+    "keep old.example",
+  )
+  expect fault(rule) is none
+}
+
+test "a target that has a dot and no \"@\" is taken for a domain" {
+  expect destination("move bob@old.example robert.ng", "bob", "old.example") == "bob@robert.ng"
+}
