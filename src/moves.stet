@@ -161,6 +161,9 @@ pub fn Table.new_address(self, address: Address) -> Address {
   claim result.key() == @destination(address).key()
   claim result == address or result == @destination(address)
 
+  // Mail that could cross the Internet is never sent to a bare name, such as bob@robert.
+  claim if is_qualified(address.domain) { is_qualified(result.domain) }
+
   destination = @destination(address)
   if destination.key() == address.key() { address } else { destination }
 }
@@ -212,6 +215,11 @@ spec fn Table.rule_for(self, source: Source) -> Rule? {
     :mailbox(key) => @mailboxes.get(key)
     :domain(key) => @domains.get(key)
   }
+}
+
+// Whether the domain has a dot with something after it.
+spec fn is_qualified(domain: [u8]) -> Bool {
+  any at in 0..domain.size - 1 { domain[at] == '.' }
 }
 
 // The rule that a line gives for a source, if it gives one.

@@ -39,7 +39,10 @@ table Place       | text: Str {
   ann_x_old       | "ann+x@old.test"
   ann_x_new       | "ann+x@new.test"
   plus_x_old      | "+x@old.test"
+  bare_name       | "robert"
 }
+
+fn Place.has_dot_in_domain(self) -> Bool { @text.ends_with(".test") }
 
 // A rule with no target keeps its source.
 data Rule { source: Place, target: Place? }

@@ -48,6 +48,16 @@ test "a stray character anywhere in a rule is refused" {
   }
 }
 
+test "wherever a rule is cut short, it's refused, or still moves mail to a domain with a dot" {
+  source = each("old.example", "bob@old.example", "Bob@Old.Example.")
+  rule = "move {source} {each("new.example.", "robert@new.example", `"r.ng@x.y"@new.example`)}"
+  for size in 0..=rule.size {
+    moves = Table.parse(rule[..size]) catch _ { continue }
+    sent = rewrite(moves, "To: bob+a.b@old.example\n").visible.headers.utf8_lossy()
+    expect sent.cut_last('@').1 is some(domain) and domain.trim().trim_suffix(".").has('.')
+  }
+}
+
 test "a rule can name a mailbox in any script" {
   name = each(
     "zoë",
