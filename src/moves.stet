@@ -19,11 +19,17 @@ pub type Table { mailboxes: Map<MailboxKey, Rule> = Map(), domains: Map<Text, Ru
   // A domain's rule never changes a local part, so it can't drop a tag.
   claim every _, rule in @domains { rule is not :to_mailbox(_) }
 
+  // No rule leads from a domain that has a dot to one that has none.
+  claim every domain, rule in @domains { not rule.loses_dot(domain) }
+  claim every key, rule in @mailboxes { not rule.loses_dot(key.domain) }
+
 pub table RuleFault | message: Str {
   not_a_rule        | "expected \"move SOURCE TARGET\" or \"keep SOURCE\""
   bad_name          | "an address or a domain is malformed"
   domain_to_mailbox | "a whole domain can't move to one mailbox"
   conflict          | "an earlier line has a different rule for the same source"
+  target_has_no_dot | "the target's domain has no dot, though the source's has"
+  kept_has_no_dot   | "\"keep\" needs an address, or a domain with a dot"
 }
 
 // A line of the table that was refused. Lines count from 1.
@@ -66,16 +72,41 @@ fn parse_line(line: [u8]) -> (Source, Rule)? fails RuleFault {
   if words.is_empty() or words.starts_with("#") { return none }
 
   (place, rule) = parse_rule(words) catch HeaderFault(_) { fail RuleFault.bad_name }
-  match place {
-    :mailbox(address) => (:mailbox(address.key()), rule)
+  source: Source = match place {
+    :mailbox(address) => :mailbox(address.key())
     // That would merge everyone in the domain into one recipient.
     :domain(_) if rule is :to_mailbox(_) => fail :domain_to_mailbox
-    :domain(domain) => (:domain(domain_key(domain)), rule)
+    // That's more likely a person whose domain was left off, and who would then move.
+    :domain(domain) if rule is :keep and not has_dot(domain) => fail :kept_has_no_dot
+    :domain(domain) => :domain(domain_key(domain))
+  }
+
+  if rule.loses_dot(source.domain_name()) { fail :target_has_no_dot }
+  (source, rule)
+}
+
+fn Source.domain_name(self) -> Str {
+  match self {
+    :domain(domain) => domain
+    :mailbox(key) => key.domain
   }
 }
 
+// Such a move is a slip, as in "move bob@old.example robert", and would send mail nowhere. The
+// source's domain is a key, so it has no final dot.
+fn Rule.loses_dot(self, source_domain: Str) -> Bool {
+  source_domain.has('.') and match self {
+    :keep => false
+    :to_domain(domain) => not has_dot(domain)
+    :to_mailbox(target) => not has_dot(target.domain)
+  }
+}
+
+fn has_dot(domain: Str) -> Bool { domain.trim_suffix(".").has('.') }
+
 fn Table.add(edit self, source: Source, rule: Rule) fails RuleFault {
   proved require source is :mailbox(_) or rule is not :to_mailbox(_)
+  proved require not rule.loses_dot(source.domain_name())
   claim succeeds == ((old self).rule_for(source) is none or (old self).rule_for(source) == rule)
   claim if succeeds { @rule_for(source) == rule }
   claim every other: Source {

@@ -85,8 +85,9 @@ test "a rule that has lost its domain, or a part of it, is refused" {
     "keep dee",
     "keep dee.",
   )
-  expect fault(rule)?.line == 1
-  expect fault("move a b\n{rule}")?.line == 2
+  reason: RuleFault = if rule.starts_with("keep") { :kept_has_no_dot } else { :target_has_no_dot }
+  expect fault(rule) == BadRule { line: 1, fault: reason }
+  expect fault("move a b\n{rule}") == BadRule { line: 2, fault: reason }
 }
 
 test "a domain needs no dot otherwise" {

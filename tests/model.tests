@@ -67,6 +67,12 @@ fn Rule.fault(self, earlier: [Rule]) -> RuleFault? {
     return :domain_to_mailbox
   }
 
+  if @target is some(target) {
+    if @source.has_dot_in_domain() and not target.has_dot_in_domain() { return :target_has_no_dot }
+  } else if not @source.text.has('.') and not @source.text.has('@') {
+    return :kept_has_no_dot
+  }
+
   rivals = earlier.filter(rule => rule.source.text.equals_no_case_ascii(@source.text))
   if rivals.any(rival => rival.target != @target) { :conflict } else { none }
 }
