@@ -3,6 +3,7 @@
 import ../readdress { rewrite }
 import ../src/headers { BadHeader }
 import ../src/moves { Table }
+import ./plain_reader { read_plainly }
 
 const rules = """
   move ann@old.example  new.example
@@ -31,3 +32,49 @@ test "one quote or bracket in an encoded word is accepted, even before quoted na
   expect sent("To: {name} <bob@old.example>, {next}\n")
     == "To: {name} <robert@new.example>, {next}\n"
 }
+
+// `oddities` counts the quotes and brackets that are in an encoded word.
+table Name      | text: Str     | oddities: Int {
+  plain         | "A"           | 0
+  quoted        | `"A"`         | 0
+  quoted_frown  | `":("`        | 0
+  quoted_smile  | `":)"`        | 0
+  quoted_square | `"[A]"`       | 0
+  square_smile  | "[:)]"        | 0
+  comment       | `(7")`        | 0
+  quote         | `=?a?Q?"?=`   | 1
+  frown         | "=?a?Q?(?="   | 1
+  smile         | "=?a?Q?)?="   | 1
+  open_square   | "=?a?Q?[?="   | 1
+  close_square  | "=?a?Q?]?="   | 1
+  pair          | "=?a?Q?()?="  | 2
+  escaped_quote | `=?a?Q?\"?=`  | 1
+  escaped_frown | `=?a?Q?\(?=`  | 1
+  escaped_smile | `=?a?Q?\)?=`  | 1
+  after_escape  | `=?a?Q?\\)?=` | 1
+}
+
+type Names = List<Name> where it.size <= 6
+
+fn list_of(names: [Name]) -> Text {
+  List.filled_by(names.size, at => "{names[at].text} <u{at}@x>").join(", ")
+}
+
+fn expect_refused_just_if_in_doubt(names: [Name]) {
+  list = list_of(names)
+  reading = read_plainly(list)
+  has_lost_someone = reading.outside.count("@") < names.size
+  is_excused = names.sum(name => name.oddities) == 1 and reading.has_unclosed
+  if has_lost_someone and not is_excused {
+    expect sent("To: {list}\n") fails BadHeader { line: 1, fault: :two_readings }
+  } else {
+    expect sent("To: {list}\n") succeeds
+  }
+}
+
+test "three names are refused just if a plain reader would lose one of their addresses" {
+  (first, second) = (each(Name.all), each(Name.all))
+  for third in Name.all { expect_refused_just_if_in_doubt([first, second, third]) }
+}
+
+test "so are any names" (names: Names) { expect_refused_just_if_in_doubt(names) }
