@@ -5,6 +5,7 @@
 
 import ./encoded_words { EncodedWord }
 import ./faults { HeaderFault }
+import ./plain_reading { PlainReading }
 
 pub type Kind =
   | space  // This includes the line breaks of a folded header.
@@ -81,39 +82,26 @@ fn has_two_readings(value: [u8], tokens: [Token]) -> Bool {
   proved require every token in tokens { token.text.size > 0 }
 
   if find_kind(tokens, :loose_word) is none { return false }
-  is_enclosed = enclosed_bytes(value) else return false
+  reading = PlainReading.of(value)
+
+  // A lone one may close in a later quoted name, as in =?utf-8?Q?12"?= <a@x>, "B" <b@x>. That only
+  // leaves the name's other quote open in its place.
+  if reading.has_unclosed and tokens.sum(token => token.oddities()) == 1 { return false }
 
   var start = 0
   for at, token in tokens {
     invariant start + text_of(tokens[at..]).size == value.size
 
-    if is_enclosed[start] and token.kind is not :space | :atom | :loose_word { return true }
+    if reading.is_enclosed[start] and token.kind is not :space | :atom | :loose_word { return true }
     start += token.text.size
   }
 
   false
 }
 
-// Says of each byte whether, by RFC 5322 alone, a quoted string, a comment or a literal is open
-// before it. Returns none if one is never closed.
-fn enclosed_bytes(value: [u8]) -> List<Bool>? {
-  claim if result is some(is_enclosed) { is_enclosed.size == value.size }
-
-  var is_enclosed = List<Bool>(), rest = value
-  while rest is [first, ..] {
-    size = match first {
-      '(' => try comment_size(rest)
-      '"' => try size_through(rest, '"')
-      '[' => try size_through(rest, ']')
-      else => 1
-    }
-
-    is_enclosed.push(false)
-    is_enclosed.grow_by(size - 1, true)
-    rest = rest[size..]
-  }
-
-  is_enclosed
+// Counts the quotation marks and brackets in an encoded word.
+fn Token.oddities(self) -> Size {
+  if @kind is :loose_word { @text.count(byte => byte is '"' | '(' | ')' | '[' | ']') } else { 0 }
 }
 
 fn first_token(text: [u8]) -> (Kind, Size) fails HeaderFault {
