@@ -78,3 +78,15 @@ test "three names are refused just if a plain reader would lose one of their add
 }
 
 test "so are any names" (names: Names) { expect_refused_just_if_in_doubt(names) }
+
+test "a header is refused if merging would put it in doubt" {
+  cc = each(
+    `=?a?Q?(?= <a@x>, "Bob :(" <bob@old.example>, [:)] <c@x>`,
+    `=?a?Q?[?= <a@x>, "Bob [HR]" <bob@old.example>, c@[10.0.0.1]`,
+  )
+  expect sent("Cc: {cc}\n") succeeds
+  expect sent("To: robert@new.example\nCc: {cc}\n") fails BadHeader {
+    line: 2,
+    fault: :two_readings,
+  }
+}
