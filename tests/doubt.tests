@@ -85,8 +85,25 @@ test "a header is refused if merging would put it in doubt" {
     `=?a?Q?[?= <a@x>, "Bob [HR]" <bob@old.example>, c@[10.0.0.1]`,
   )
   expect sent("Cc: {cc}\n") succeeds
-  expect sent("To: robert@new.example\nCc: {cc}\n") fails BadHeader {
-    line: 2,
-    fault: :two_readings,
+  message = "To: robert@new.example\nCc: {cc}\n"
+  expect sent(message) fails BadHeader { line: 2, fault: :two_readings }
+}
+
+// Bob stands in Cc among the others, and is merged. He may lend his name to a To like that Cc.
+fn expect_rewrite_to_be_final(before: [Name], bob: Name, after: [Name]) {
+  around = "{list_of(before)}, #, {list_of(after)}"
+  for to in ["robert@new.example", around.replace("#", "robert@new.example")] {
+    cc = around.replace("#", "{bob.text} <bob@old.example>")
+    once = sent("To: {to}\nCc: {cc}\n") catch _ { continue }
+    expect sent(once) == once
   }
+}
+
+test "whichever name is merged from between two others, a second pass changes nothing" {
+  (first, bob) = (each(Name.all), each(Name.all))
+  for last in Name.all { expect_rewrite_to_be_final([first], bob, [last]) }
+}
+
+test "nor does it among any names" (before: Names, bob: Name, after: Names) {
+  expect_rewrite_to_be_final(before, bob, after)
 }
