@@ -18,6 +18,7 @@
 11. **A borrowed name was written for that same mailbox,** and is never altered.
 12. **Borrowing never changes who is listed,** in which header, or at what address.
 13. **Square brackets in a name never hide another recipient's address.**
+14. **Merging and borrowing never turn an accepted header into one that's refused on a second pass.**
 
 ## Other rules
 - The address headers are From, Sender, Reply-To, To, Cc, Bcc, their Resent- forms, Mail-Followup-To, Mail-Reply-To and Disposition-Notification-To. Any other, including Return-Path, is copied byte for byte.
@@ -45,6 +46,7 @@
 - A name that could be a recipient is read as a name. `ann@old Bob <bob@x>` is Bob alone, and so is `=?a?Q?x@y,ann@old,?= <bob@x>`, so Ann isn't moved.
 - A header is refused if it has an `@` or a `<` between a `[` and its `]`, in a name or a domain, even after a backslash. That leaves out brackets in a quoted string, a comment or an encoded word, and the envelope.
 - A header is refused if an encoded word opens a quoted string, a comment or a `[` that by RFC 5322 closes beyond an address or its punctuation, whatever else in it never closes. Mail readers disagree on who such a header lists. The exception is a header whose encoded words have just one of `" ( ) [ ]` in all, and where RFC 5322 still leaves something open, as in `=?utf-8?Q?12"?= <a@x>, "B" <b@x>`.
+- A header is also refused if what's left of it after merging would be refused for that reason.
 - A line that isn't a header, including an mbox `From ` line, and a carriage return with no line feed, refuse the message. So does an address that isn't UTF-8, has an empty local part (`""@x`), or has a control character, even a quoted tab. White space in a `[…]` domain is ignored. Names and comments may be in any character set.
 - In the list of changes, names are decoded from UTF-8, ASCII, Latin-1 and Windows-1252, and other encoded words stay as written. In its names and addresses, bad bytes, control characters, line separators and direction marks become U+FFFD.
 - When the sample filter's log is lost, it has still written the message, so its caller has to go by the exit code. With nothing to log it exits with 0, and a refused message gives 1, whatever the state of the log.

@@ -19,7 +19,7 @@ import ./src/headers { BadHeader, Field, Header, is_one_header, split_headers }
 import ./src/log_text { for_log, is_safe_to_log }
 import ./src/moves { Table }
 import ./src/smtp_address { AddressFault, SmtpAddress }
-import ./src/tokens { is_one_line, unfolded }
+import ./src/tokens { is_in_doubt, is_one_line, unfolded }
 
 // What happened to one mailbox in one header: it moved, or was merged, or both. Its text has U+FFFD
 // for anything that could forge a line in a log.
@@ -150,7 +150,14 @@ fn write(draft: Draft, usual_ending: Str) -> Part fails HeaderFault {
 
   // An empty Cc is illegal, and an empty Bcc says that there were blind copies.
   if is_emptied(entries) { return Part { changes } }
-  Part { headers: join_lines(fold(header.name, spell_entries(entries)), ending), changes }
+
+  // A duplicate may be all that kept an encoded word's bracket from closing beyond an address.
+  items = spell_entries(entries)
+  if entries.any(entry => entry.is_duplicate()) and is_in_doubt(items.join(" ")) {
+    fail :two_readings
+  }
+
+  Part { headers: join_lines(fold(header.name, items), ending), changes }
 }
 
 fn ended(text: [u8], ending: Str) -> List<u8> {

@@ -168,7 +168,7 @@ pub fn Entry.has_borrowed(self) -> Bool {
   self is :mailbox(mailbox) and mailbox.borrowed_name is not none
 }
 
-fn Entry.is_duplicate(self) -> Bool {
+pub fn Entry.is_duplicate(self) -> Bool {
   self is :mailbox(mailbox) and mailbox.merged_into is not none
 }
 

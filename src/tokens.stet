@@ -69,6 +69,13 @@ pub fn tokenize_plain(value: [u8]) -> List<Token> fails HeaderFault {
   tokens
 }
 
+// Whether `tokenize` would find that this has two readings. That takes an encoded word.
+pub fn is_in_doubt(value: [u8]) -> Bool {
+  if not value.contains("=?") { return false }
+  _ = tokenize(value) catch fault { return fault is :two_readings }
+  false
+}
+
 // A "[" that's left open in one entry can close in a later one, and take in everyone between them.
 fn has_bracketed_address(token: Token) -> Bool {
   token.kind is :literal and token.text.any(byte => byte is '@' | '<')
