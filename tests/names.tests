@@ -135,3 +135,50 @@ test "an encoded word with odd punctuation is lent if that leaves no doubt" {
   expect sent("To: robert@new.example, a@x (b)\nCc: {name} <bob@old.example>\n")
     == "To: {name} <robert@new.example>, a@x (b)\n"
 }
+
+test "a name with bare punctuation isn't lent, and the next duplicate's is" {
+  name = each("Bob [HR]", "=?utf-8?Q?Ng,_Bob?=", "=?utf-8?Q?Sad_:(?=", "=?utf-8?Q?Bob_(HR)?=")
+  top = "To: robert@new.example\nCc: {name} <bob@old.example>"
+  expect sent("{top}\n") == "To: robert@new.example\n"
+  expect sent("{top}, Bob Ng <bob@old.example>\n") == "To: Bob Ng <robert@new.example>\n"
+}
+
+test "such a name is still in the list of changes" {
+  changes = rewritten("To: robert@new.example\nCc: Bob [HR] <bob@old.example>\n").visible.changes
+  expect changes.map(change => (change.field, change.name)) == [(:cc, "Bob [HR]")]
+}
+
+test "an entry keeps such a name of its own, even one that decodes to nothing" {
+  name = each("Bob [HR]", "=?utf-8?Q?Ng,_Bob?=", "=?utf-8*,eve@x,?Q??=")
+  to = "To: {name} <robert@new.example>\n"
+  expect sent("{to}Cc: Bob Ng <bob@old.example>\n") == to
+}
+
+test "punctuation is lent if it's quoted, commented or encoded" {
+  name = each(
+    `"Bob [HR]"`,
+    `"Ng, Bob"`,
+    "Bob J. Ng",
+    "Bob (HR, Sales) Ng",
+    "=?utf-8?Q?Ng=2C_Bob?=",
+    "=?koi8-r?B?4s/C?=",
+    `"=?utf-8?Q?Ng,_Bob?="`,
+  )
+  expect sent("To: robert@new.example\nCc: {name} <bob@old.example>\n")
+    == "To: {name} <robert@new.example>\n"
+}
+
+test "a quoted name isn't borrowed where it would close an encoded word's quote" {
+  to = "To: =?utf-8?Q?12\"?= <a@x>, robert@new.example\n"
+  expect sent("{to}Cc: \"Ng, Bob\" <bob@old.example>\n") == to
+}
+
+test "a name is borrowed beside an odd encoded word that it has no effect on" {
+  (to, name) = each(
+    (`=?a?Q?12"?= <a@x>, #, "C" <c@x>`, "Bob Ng"),
+    (`#, =?a?Q?12"?= <a@x>`, `"Ng, Bob"`),
+    ("=?a?Q?Sad_:(?= <a@x>, #", `"Ng, Bob" (HR) Jr`),
+  )
+  expect sent("To: {to.replace("#", "robert@new.example")}\nCc: {name} <bob@old.example>\n")
+    == "To: {to.replace("#", "{name} <robert@new.example>")}\n"
+}
