@@ -3,7 +3,7 @@
 import ../readdress { rewrite }
 import ../src/headers { BadHeader }
 import ../src/moves { Table }
-import ./plain_reader { read_plainly }
+import ./plain_reader { listed_plainly, read_plainly }
 
 const rules = """
   move ann@old.example  new.example
@@ -106,4 +106,48 @@ test "whichever name is merged from between two others, a second pass changes no
 
 test "nor does it among any names" (before: Names, bob: Name, after: Names) {
   expect_rewrite_to_be_final(before, bob, after)
+}
+
+// To is rewritten with the lender's name and without. Returns whether that made a difference.
+fn expect_loan_to_list_the_same(to: Str, name: Str) -> Bool {
+  lent = sent("To: {to}\nCc: {name} <bob@old.example>\n") catch _ { return false }
+  unlent = sent("To: {to}\nCc: <bob@old.example>\n")
+  expect listed_in(lent) == listed_in(unlent)
+  lent != unlent
+}
+
+fn listed_in(to: Str) -> List<Text> { listed_plainly(to.trim_prefix("To:").replace("\n", "")) }
+
+test "a name is lent just if its signs are harmless, and a plain reader finds the same people" {
+  (form, unlent) = each(
+    ("A#B", `()<>[]:;,\"@`),
+    ("A [#]", none),
+    ("=?a?Q?A#B?=", `()<>[]:;,\"@`),
+    ("=?utf-8*#?Q?A?=", `()<>[]:;,\"@`),
+    (`"A\#B"`, "@"),
+    (`A (\#) B`, ""),
+  )
+
+  for byte in ' '..='~' {
+    sign = "{Char(byte)}"
+    name = form.replace("#", sign)
+
+    // These would end the encoded word, or the entry, so they wouldn't be in the name.
+    if form.starts_with("=?") and sign is " " | "?" { continue }
+    if form == "A#B" and sign is "," | ";" | ":" { continue }
+
+    is_lent = expect_loan_to_list_the_same("a@x, robert@new.example, z@x", name)
+    expect is_lent == (unlent is some(signs) and not signs.contains(sign))
+  }
+}
+
+test "a plain reader finds the same people after a loan between any two names" {
+  to = "{list_of([each(Name.all)])}, {each("", `"" `)}<robert@new.example>, {list_of([each(Name.all)])}"
+  for bob in Name.all { _ = expect_loan_to_list_the_same(to, bob.text) }
+}
+
+test "and after a loan among any names" (before: Names, bob: Names, after: Names) {
+  parts = [list_of(before), "robert@new.example", list_of(after)]
+  to = parts.filter(part => not part.is_empty()).join(", ")
+  _ = expect_loan_to_list_the_same(to, bob.first_items(2).map(name => name.text).join(" "))
 }

@@ -118,6 +118,8 @@ table Dress | prefix: Str                             | suffix: Str {
   blank     | `"" (c) <`                              | "> (d)"
   named     | "Lee <"                                 | ">"
   titled    | `(a) "Ng, Bo" (b) Jr (c) <`             | "> (d)"
+  squared   | "Bo [HR, Sales] <"                      | ">"
+  loose     | "=?utf-8?Q?Ng,_Bo?= <"                  | ">"
   disguised | "=?utf-8?Q?ann=40old?= <"               | ">"
 }
 
@@ -189,7 +191,8 @@ fn Member.written_with(self, name: Str, address: Str) -> Text {
     :bare | :commented => "{@dress.prefix}{name} <{address}>{@dress.suffix}"
     :bracketed => "{name} {@written(address)}"
     :blank => "(c) {name} <{address}> (d)"
-    :quoted | :encoded | :unquoted | :named | :titled | :disguised => @written(address)
+    :quoted | :encoded | :unquoted | :named | :titled | :squared | :loose | :disguised =>
+      @written(address)
   }
 }
 

@@ -40,3 +40,18 @@ fn closer_of(text: Str, opener: Int) -> Int? {
 
   none
 }
+
+// Who such a reader finds in a list with no groups. What it can't parse is given whole.
+pub fn listed_plainly(list: Str) -> List<Text> {
+  read_plainly(list).outside.split(',').map(entry => {
+    (name, rest) = entry.cut('<')
+    is_phrase = not name.bytes.any(byte => `()<>[]:;@\"`.has(byte))
+    found: Text = if is_phrase and rest?.trim().strip_suffix(">") is some(address) {
+      address
+    } else {
+      entry.trim()
+    }
+
+    found
+  })
+}
