@@ -2,7 +2,6 @@
 
 ## Open questions
 - Should a name in a character set that the library can't decode be lent? An `@` that's encoded in one, as in `=?koi8-r?Q?bob=40old?=`, can't be seen. Today it's lent, since refusing them all would lose many real names.
-- Should a name be lent if its encoded word leaves a bracket or a quote open, as `=?utf-8?Q?Sad_:(?=` does? A reader that keeps to RFC 5322 can't parse its header, and would now fail on the borrower's. Today it's lent wherever this library would accept the result.
 
 ## Rules that must always hold
 1. **Only real addresses change.** Text that looks like an address in a name or a comment is never rewritten.
@@ -16,7 +15,7 @@
 9. **A move never causes two deliveries to one mailbox.**
 10. **The envelope has no effect on the headers** or their changes. It names the blind recipients, so no reason for a refusal quotes an address, and the sample filter writes its addresses only to OUT.
 11. **A borrowed name was written for that same mailbox,** and is never altered.
-12. **Borrowing never changes who is listed,** in which header, or at what address.
+12. **Borrowing never changes who is listed,** in which header, or at what address, even for a reader that knows nothing of encoded words.
 13. **Square brackets in a name never hide another recipient's address.**
 14. **Merging and borrowing never turn an accepted header into one that's refused on a second pass.**
 
@@ -37,8 +36,9 @@
 - The entry that stays is kept as written, apart from its own move and a borrowed name, so `ann@new., ann@old` leaves just `ann@new.`. It keeps its own comments, route and place in a group, and any name that it has.
 - If it has no name, it borrows one from the duplicates that are merged into it: the most direct that can lend, and among equals the first. A blind entry lends only to a blind one. Borrowing adds nothing to the list of changes, which gives each entry the name that it came with.
 - A name is the words before `<`, and not a comment or a group's name. One that decodes to nothing but white space, even no-break or zero-width spaces, counts as none, and is dropped when another is borrowed. One that has an `@` once it's decoded isn't lent.
+- Nor is a name that has any of `( ) < > [ ] : ; , \ " @` apart from its quoted strings and comments. One that's written raw in an encoded word counts, and one that's encoded, as `=2C` is, doesn't. An entry keeps such a name of its own, even if it decodes to nothing.
 - A name is lent as written, from its first word to its last, with any comment between them. It goes just before the `<`, with a space on each side. An address with no brackets gains them, and the comments before and after it stay outside.
-- Borrowing never gets a message refused, here or on a second pass. A name with a word that can't fit in 998 bytes isn't lent. A header borrows no names at all if it couldn't be folded with them, or if an encoded word would then put its addresses in doubt.
+- Borrowing never gets a message refused, here or on a second pass. A name with a word that can't fit in 998 bytes isn't lent. A header borrows no names at all if it couldn't be folded with them, or if they'd add or drop a quoted string or a comment where, with them or without, an encoded word opens something that closes beyond an address.
 - A header that merging empties is dropped. An emptied group stays, as `Team:;`.
 - An address header with no changes and no borrowed name is copied byte for byte, unless it has a blank line or one over 78 bytes. Any other is folded at 76, with one space between tokens. A longer word, with the spaces before it, gets a line of its own, and one that can't fit in 998 bytes is refused.
 - A header keeps its own line ending, CRLF or LF. A last header that has none is given the first visible header's, or else CRLF.

@@ -8,7 +8,7 @@ import ./drafts { Draft }
 import ./entries { Entry, spell_entries }
 import ./folding { can_fold }
 import ./headers { Field }
-import ./tokens { tokenize }
+import ./tokens { Token, find_kind, overreaches, tokenize }
 
 // The name that a duplicate would lend to whichever entry stays for its mailbox.
 data Offer { mailbox: MailboxKey, name: List<u8> }
@@ -63,6 +63,7 @@ fn offer(entry: Entry) -> Offer? {
 
   // Such a name is usually the old address.
   if mailbox.display_name().has('@') { return none }
+  if mailbox.has_bare_punctuation() { return none }
 
   name = mailbox.spelled_name()
   if can_fold(name) { Offer { mailbox: mailbox.new_address.key(), name } } else { none }
@@ -96,18 +97,35 @@ fn borrow(edit entries: List<Entry>, names: Names) {
 
   // It's better to go without names than to have the message refused or misread.
   if entries.any(entry => entry.has_borrowed()) and not can_be_sent(entries) {
-    for edit entry in entries {
-      if edit entry is :mailbox(mailbox) { mailbox.borrowed_name = none }
-    }
+    drop_borrowed_names(edit entries)
   }
 }
 
-// Brackets can make a word too long to fold. And a quotation mark or a bracket in an encoded word,
-// which nothing closed where it was written, can be closed beyond an address in its new company.
+fn drop_borrowed_names(edit entries: List<Entry>) {
+  for edit entry in entries {
+    if edit entry is :mailbox(mailbox) { mailbox.borrowed_name = none }
+  }
+}
+
+// Brackets can make a word too long to fold. And to a reader that knows nothing of encoded words, a
+// name's quotes or comments can change where something that such a word opens is closed.
 fn can_be_sent(entries: [Entry]) -> Bool {
   text = spell_entries(entries).join(" ")
-  _ = tokenize(text) catch _ { return false }
-  can_fold(text)
+  tokens = tokenize(text) catch _ { return false }
+  if not can_fold(text) { return false }
+  if find_kind(tokens, :loose_word) is none { return true }
+
+  var unnamed = copy entries
+  drop_borrowed_names(edit unnamed)
+  old_text = spell_entries(unnamed).join(" ")
+  old_tokens = tokenize(old_text) catch _ { return false }
+  punctuation(tokens) == punctuation(old_tokens)
+    or not (overreaches(text, tokens) or overreaches(old_text, old_tokens))
+}
+
+// Leaves out all that a name of plain words adds.
+fn punctuation(tokens: [Token]) -> List<Token> {
+  tokens.filter(token => token.kind is not :space | :atom | :open_angle | :close_angle)
 }
 
 pub spec fn has_borrowed_nothing(entries: [Entry]) -> Bool {

@@ -154,7 +154,15 @@ pub fn Mailbox.display_name(self) -> Text {
 }
 
 // A name that reads as empty or all spaces, such as "", counts as none.
-pub fn Mailbox.has_name(self) -> Bool { not @name.is_empty() and not @display_name().is_blank() }
+pub fn Mailbox.has_name(self) -> Bool {
+  not @name.is_empty() and (@has_bare_punctuation() or not @display_name().is_blank())
+}
+
+// Whether the name has punctuation that isn't quoted or commented, even in an encoded word. Other
+// mail readers may take it for an address, or for the end of one.
+pub fn Mailbox.has_bare_punctuation(self) -> Bool {
+  @name.any(token => not token.is_filler() and token.kind is not :atom | :quoted)
+}
 
 // Writes the name from its first word to its last, with any comments between them.
 pub fn Mailbox.spelled_name(self) -> List<u8> {

@@ -81,25 +81,33 @@ fn has_bracketed_address(token: Token) -> Bool {
   token.kind is :literal and token.text.any(byte => byte is '@' | '<')
 }
 
-// A reader that keeps to RFC 5322 lets a quotation mark or a bracket in a loose word open
-// something. That's harmless if it never closes, or holds only more words, as when a long name is
-// cut into several. Otherwise that reader would find other recipients than this one does.
 fn has_two_readings(value: [u8], tokens: [Token]) -> Bool {
   proved require text_of(tokens) == value
   proved require every token in tokens { token.text.size > 0 }
 
-  if find_kind(tokens, :loose_word) is none { return false }
-  reading = PlainReading.of(value)
+  if not overreaches(value, tokens) { return false }
 
-  // A lone one may close in a later quoted name, as in =?utf-8?Q?12"?= <a@x>, "B" <b@x>. That only
-  // leaves the name's other quote open in its place.
-  if reading.has_unclosed and tokens.sum(token => token.oddities()) == 1 { return false }
+  // A lone quote or bracket may close in a later quoted name, as in =?a?Q?12"?= <a@x>, "B" <b@x>.
+  // That only leaves the name's other quote open in its place.
+  is_lone = tokens.sum(token => token.oddities()) == 1
+  not (is_lone and PlainReading.of(value).has_unclosed)
+}
+
+// A reader that keeps to RFC 5322 lets a quotation mark or a bracket in a loose word open
+// something. That's harmless if it never closes, or holds only more words, as when a long name is
+// cut into several. Otherwise it overreaches, and hides recipients from that reader.
+pub fn overreaches(value: [u8], tokens: [Token]) -> Bool {
+  proved require text_of(tokens) == value
+  proved require every token in tokens { token.text.size > 0 }
+
+  if find_kind(tokens, :loose_word) is none { return false }
+  is_enclosed = PlainReading.of(value).is_enclosed
 
   var start = 0
   for at, token in tokens {
     invariant start + text_of(tokens[at..]).size == value.size
 
-    if reading.is_enclosed[start] and token.kind is not :space | :atom | :loose_word { return true }
+    if is_enclosed[start] and token.kind is not :space | :atom | :loose_word { return true }
     start += token.text.size
   }
 

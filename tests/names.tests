@@ -74,7 +74,7 @@ test "a name that reads as blank is replaced, but never lent" {
 }
 
 test "a name is lent whatever its character set, and whatever its comments say" {
-  name = each(concat(["Zo", [0xeb]]), concat(["=?koi8-r?B?4s/C?="]), concat(["B. (b@x) [HR] Ng"]))
+  name = each(concat(["Zo", [0xeb]]), concat(["=?koi8-r?B?4s/C?="]), concat(["B. (b@x [HR]) Ng"]))
   result = rewritten(concat(["To: robert@new.example\nCc: ", name, " <bob@old.example>\n"]))
   expect result.visible.headers == concat(["To: ", name, " <robert@new.example>\n"])
 }
@@ -130,14 +130,14 @@ test "borrowing never lets an encoded word put a recipient in doubt" {
   }
 }
 
-test "an encoded word with odd punctuation is lent if that leaves no doubt" {
-  name = each("=?utf-8?Q?Ng,_Bob?=", "=?utf-8?Q?Sad_:(?=", "=?utf-8?Q?(B?= =?utf-8?Q?C)?=")
-  expect sent("To: robert@new.example, a@x (b)\nCc: {name} <bob@old.example>\n")
-    == "To: {name} <robert@new.example>, a@x (b)\n"
-}
-
 test "a name with bare punctuation isn't lent, and the next duplicate's is" {
-  name = each("Bob [HR]", "=?utf-8?Q?Ng,_Bob?=", "=?utf-8?Q?Sad_:(?=", "=?utf-8?Q?Bob_(HR)?=")
+  name = each(
+    "Bob [HR]",
+    "=?utf-8?Q?Ng,_Bob?=",
+    "=?utf-8?Q?Sad_:(?=",
+    "=?utf-8?Q?Bob_(HR)?=",
+    "=?utf-8?Q?(B?= =?utf-8?Q?C)?=",
+  )
   top = "To: robert@new.example\nCc: {name} <bob@old.example>"
   expect sent("{top}\n") == "To: robert@new.example\n"
   expect sent("{top}, Bob Ng <bob@old.example>\n") == "To: Bob Ng <robert@new.example>\n"

@@ -118,9 +118,16 @@ class SizeTest(unittest.TestCase):
     def test_hostile_lenders(self):
         count = 500_000
         blank = '"" ' * count
-        for name in [word * count for word in ["A (b) ", "=?utf-8?Q?a?= ", "=?a?Q?(?= "]]:
+        for name in [word * count for word in ["A (b) ", "=?utf-8?Q?a?= "]]:
             result = rewrite(f"To: {blank}<a@new.example>\nCc: {name}Z <a@old.example>\n")
             self.assertTrue(result.replace("\n ", " ") == f"To: {name}Z <a@new.example>\n")
+
+    def test_hostile_neighbors_of_a_loan(self):
+        count = 500_000
+        for name in [word * count for word in ["=?a?Q?(?= ", "=?a?Q?[?= ", '=?a?Q?\\"?= ']]:
+            lenders = f"{name}<a@old.example>, Z (z) Z <a@old.example>"
+            result = rewrite(f"To: a@new.example, {name}<b@x>, b@old.example, b@new.example\nCc: {lenders}\n")
+            self.assertTrue(result.replace("\n ", " ") == f"To: Z (z) Z <a@new.example>, {name}<b@x>, b@new.example\n")
 
     def test_many_rules_and_a_long_envelope(self):
         old = [f"u{number}@old.example" for number in range(1, 100_001)]
