@@ -1,7 +1,7 @@
 # Notes
 
 ## Open questions
-- Should a name in a character set that the library can't decode be lent? An `@` that's encoded in one, as in `=?koi8-r?Q?bob=40old?=`, can't be seen. Today it's lent, since refusing them all would lose many real names.
+- Should `mary@else.example [Sales, Bob [HR] <bob@old.example>` be refused? Its brackets hide a comma, and no address. Today it's read as if the comma after Mary were missing, so she goes if Bob is merged away. Refusing it would also refuse `bob@old.example [HR, Sales] <bob@old.example>`.
 
 ## Rules that must always hold
 1. **Only real addresses change.** Text that looks like an address in a name or a comment is never rewritten.
@@ -47,7 +47,7 @@
 - A header is refused if it has an `@` or a `<` between a `[` and its `]`, in a name or a domain, even after a backslash. That leaves out brackets in a quoted string, a comment or an encoded word, and the envelope.
 - A header is refused if an encoded word opens a quoted string, a comment or a `[` that by RFC 5322 closes beyond an address or its punctuation, whatever else in it never closes. Mail readers disagree on who such a header lists. The exception is a header whose encoded words have just one of `" ( ) [ ]` in all, and where RFC 5322 still leaves something open, as in `=?utf-8?Q?12"?= <a@x>, "B" <b@x>`.
 - A header is also refused if what's left of it after merging would be refused for that reason.
-- A line that isn't a header, including an mbox `From ` line, and a carriage return with no line feed, refuse the message. So does an address that isn't UTF-8, has an empty local part (`""@x`), or has a control character, even a quoted tab. White space in a `[…]` domain is ignored. Names and comments may be in any character set.
+- A line that isn't a header, including an mbox `From ` line, and a carriage return with no line feed, refuse the message. So does an address that isn't UTF-8, has an empty local part (`""@x`), or has a control character, even a quoted tab. White space in a `[…]` domain is ignored. Names and comments needn't be UTF-8, but their bytes are read as ASCII.
 - In the list of changes, names are decoded from UTF-8, ASCII, Latin-1 and Windows-1252, and other encoded words stay as written. In its names and addresses, bad bytes, control characters, line separators and direction marks become U+FFFD.
 - When the sample filter's log is lost, it has still written the message, so its caller has to go by the exit code. With nothing to log it exits with 0, and a refused message gives 1, whatever the state of the log.
 - An envelope's local parts and domains are read as a header's are, so `a..b.@x` and `"a".b@x` are accepted, and `""@x` isn't. White space means ASCII's, and any other is an ordinary character, as in a header. A `[…]` domain can't have a space or a backslash. A source route is one or more `@domain` with commas between, and may lead to an address with no domain.

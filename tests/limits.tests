@@ -1,0 +1,35 @@
+// The limits that README.md gives, which the owner has decided to keep.
+
+import ../readdress { rewrite }
+import ../src/headers { BadHeader }
+import ../src/moves { Table }
+
+fn sent(message: [u8]) -> List<u8> {
+  rewrite(Table.parse("move bob@old.example robert@new.example"), message).visible.headers
+}
+
+fn merged_with(name: [u8]) -> List<u8> {
+  sent(concat(["To: robert@new.example\nCc: ", name, " <bob@old.example>\n"]))
+}
+
+test "a name in a character set that isn't decoded is a name, whatever it holds" {
+  name = each("=?gb2312?B??=", "=?iso-8859-2?Q?_?=", "=?iso-8859-15?Q?bob=40old.example?=")
+  to = "To: {name} <robert@new.example>\n"
+  expect merged_with(name) == to
+  expect sent("{to}Cc: Bob Ng <bob@old.example>\n") == to
+}
+
+test "raw bytes are read as ASCII" {
+  // In Shift_JIS, these are "能" and "山　田".
+  expect merged_with(['"', 0x94, '\\', '"']) fails BadHeader { line: 2, fault: :unclosed_quote }
+  expect merged_with(['"', 0x8e, 'R', 0x81, '@', 0x93, 'c', '"']) == "To: robert@new.example\n"
+}
+
+test "an address with no comma after it is part of the next name" {
+  expect merged_with("mary@else.example Bob") == "To: robert@new.example\n"
+  expect merged_with("mary@else.example [HR, Sales] Bob") == "To: robert@new.example\n"
+}
+
+test "an unquoted comma splits a name" {
+  expect merged_with("Ng, Bob") == "To: Bob <robert@new.example>\nCc: Ng\n"
+}
