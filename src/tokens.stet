@@ -89,7 +89,8 @@ fn has_two_readings(value: [u8], tokens: [Token]) -> Bool {
 
   // A lone quote or bracket may close in a later quoted name, as in =?a?Q?12"?= <a@x>, "B" <b@x>.
   // That only leaves the name's other quote open in its place.
-  is_lone = tokens.sum(token => token.oddities()) == 1
+  loose = tokens.filter(token => token.kind is :loose_word).flat_map(token => copy token.text)
+  is_lone = loose.count(byte => byte is '"' | '(' | ')' | '[' | ']') == 1
   not (is_lone and PlainReading.of(value).has_unclosed)
 }
 
@@ -112,11 +113,6 @@ pub fn overreaches(value: [u8], tokens: [Token]) -> Bool {
   }
 
   false
-}
-
-// Counts the quotation marks and brackets in an encoded word.
-fn Token.oddities(self) -> Size {
-  if @kind is :loose_word { @text.count(byte => byte is '"' | '(' | ')' | '[' | ']') } else { 0 }
 }
 
 fn first_token(text: [u8]) -> (Kind, Size) fails HeaderFault {
