@@ -1,7 +1,7 @@
 # Notes
 
 ## Open questions
-- Should `mary@else.example [Sales, Bob [HR] <bob@old.example>` be refused? Its brackets hide a comma, and no address. Today it's read as if the comma after Mary were missing, so she goes if Bob is merged away. Refusing it would also refuse `bob@old.example [HR, Sales] <bob@old.example>`.
+- Should `mary@else.example [Sales, Bob [HR] <bob@old.example>` be refused? Its brackets hide a comma, and no address. Today it's read as if the comma after Mary were missing, so she goes if Bob is merged away. The simple way to refuse it would also refuse `bob@old.example [HR, Sales] <bob@old.example>`.
 
 ## Rules that must always hold
 1. **Only real addresses change.** Text that looks like an address in a name or a comment is never rewritten.
