@@ -1,8 +1,5 @@
 # Notes
 
-## Open questions
-- Should `mary@else.example [Sales, Bob [HR] <bob@old.example>` be refused? Its brackets hide a comma, and no address. Today it's read as if the comma after Mary were missing, so she goes if Bob is merged away. The simple way to refuse it would also refuse `bob@old.example [HR, Sales] <bob@old.example>`.
-
 ## Rules that must always hold
 1. **Only real addresses change.** Text that looks like an address in a name or a comment is never rewritten.
 2. **A mailbox's own rule wins.** It beats the rule for its domain, and an address with no rule stays. It covers the mailbox's tagged addresses too, ahead of their domain's rule, unless the tagged address has a rule of its own.
