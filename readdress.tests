@@ -1,14 +1,4 @@
-const rules = """
-  move sales new
-  keep dee@sales
-  move ann@old new
-  move bob@old robert@new
-  move same@old OLD
-  """
-
-fn rewritten(message: [u8]) -> Rewritten { rewrite(Table.parse(rules), message) }
-
-fn sent(message: Str) -> Text { rewritten(message).visible.headers.utf8_lossy() }
+import ./tests/helpers { rewritten, sent }
 
 test "addresses move as the table says, and each move is listed" {
   result = rewritten("To: Al@Sales,dee@sales, Bob <bob@old>, cy@old, same@old\r\n").visible

@@ -8,9 +8,9 @@ const rules = """
 
 fn moved(text: Str) -> Moved { move_sender(Table.parse(rules), text) }
 
-fn sent(text: Str) -> Text { moved(text).text.utf8_lossy() }
+fn moved_text(text: Str) -> Text { moved(text).text.utf8_lossy() }
 
-test sent {
+test moved_text {
   "BOB+News@Old."         => "robert+News@new"
   `<"bob+a b"@old>`       => `<"robert+a b"@new>`
   `<@sales,@old:bob@old>` => `<@sales,@old:robert@new>`
@@ -22,7 +22,7 @@ test sent {
 
 test "an address that doesn't move comes back byte for byte" {
   text = each("", "<>", "<bob>", `"bob@old"`, `<@old:"D\ee+x"@Sales.>`, `"Same"@Old.`, "a@[1]")
-  expect sent(text) == text and not moved(text).move.has_moved
+  expect moved_text(text) == text and not moved(text).move.has_moved
 }
 
 fn logged(text: Str) -> (Text, Text) {
@@ -38,5 +38,5 @@ test logged {
 }
 
 test "cleaning an address for the log doesn't change where it's sent" {
-  expect sent("a\u{2028}b\u{202e}@sales") == "a\u{2028}b\u{202e}@new"
+  expect moved_text("a\u{2028}b\u{202e}@sales") == "a\u{2028}b\u{202e}@new"
 }

@@ -1,17 +1,9 @@
 // Square brackets never hide a recipient's address.
 
-import ../readdress { rewrite, rewrite_envelope }
+import ../readdress { rewrite_envelope }
 import ../src/headers { BadHeader }
 import ../src/moves { Table }
-
-const rules = """
-  move ann@old.example  new.example
-  move bob@old.example  robert@new.example
-  """
-
-fn sent(message: [u8]) -> Text {
-  rewrite(Table.parse(rules), message).visible.headers.utf8_lossy()
-}
+import ./helpers { sent, usual_rules }
 
 fn mary_zed_and_bob(field: Str, mary: [u8], bob: [u8]) -> List<u8> {
   concat([
@@ -60,7 +52,8 @@ test "brackets are accepted if they hold no address, or are quoted, commented or
 
 test "an envelope's item is one address, so its brackets may hold anything" {
   item = each("mary@[a@b]", "<mary@[<]>")
-  expect rewrite_envelope(Table.parse(rules), "", [item.bytes]).deliveries == [copy item.bytes]
+  expect rewrite_envelope(Table.parse(usual_rules), "", [item.bytes]).deliveries
+    == [copy item.bytes]
 }
 
 test "whatever signs two names have, everyone from one to the other stays, or it's refused" {

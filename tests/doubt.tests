@@ -1,18 +1,8 @@
 // An encoded word with a raw quote or bracket can leave mail readers unsure who a header lists.
 
-import ../readdress { rewrite }
 import ../src/headers { BadHeader }
-import ../src/moves { Table }
+import ./helpers { sent }
 import ./plain_reader { listed_plainly, read_plainly }
-
-const rules = """
-  move ann@old.example  new.example
-  move bob@old.example  robert@new.example
-  """
-
-fn sent(message: Str) -> Text {
-  rewrite(Table.parse(rules), message).visible.headers.utf8_lossy()
-}
 
 test "a header in doubt is refused, whatever else in it never closes" {
   doubt = `=?a?Q?"?=, ann@old.example, =?a?Q?"?= <cy@x>`

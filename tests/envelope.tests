@@ -12,7 +12,7 @@ const rules = """
   move b.example          c.example
   """
 
-fn rewritten(sender: Str, recipients: [Str]) -> Envelope {
+fn envelope_for(sender: Str, recipients: [Str]) -> Envelope {
   rewrite_envelope(Table.parse(rules), sender, recipients.map(recipient => recipient.bytes))
 }
 
@@ -31,7 +31,7 @@ fn Envelope.summary(self) -> List<Text> {
 }
 
 test "the sender and the recipients move as addresses in a header do" {
-  result = rewritten("<bob+bounce-7@old.example>", [
+  result = envelope_for("<bob+bounce-7@old.example>", [
     "<Eve@SALES.old.example>",
     "dee+x@sales.old.example",
     `<"zed"@Else.example>`,
@@ -50,7 +50,7 @@ test "the sender and the recipients move as addresses in a header do" {
 }
 
 test "only the duplicates that a move causes are merged, and never with the sender" {
-  result = rewritten("bob@old.example", [
+  result = envelope_for("bob@old.example", [
     "bob@old.example", "zed@else.example", "<ROBERT@new.example>", "bob+x@old.example",
     "ZED@else.example",
   ])
@@ -62,12 +62,12 @@ test "only the duplicates that a move causes are merged, and never with the send
 }
 
 test "the sender's move merges nobody" {
-  expect rewritten("bob@old.example", ["robert@new.example", "robert@new.example"]).summary()
+  expect envelope_for("bob@old.example", ["robert@new.example", "robert@new.example"]).summary()
     == ["1", "2"]
 }
 
 test "a bounce, local names, literals, routes and what looks like an encoded word are accepted" {
-  result = rewritten("<>", [
+  result = envelope_for("<>", [
     "<Postmaster>",
     "<Postmaster>",
     "ann@[192.0.2.1]",
@@ -88,14 +88,14 @@ test "a bounce, local names, literals, routes and what looks like an encoded wor
 }
 
 test "moves don't chain" {
-  result = rewritten("root", ["x@a.example", "x@b.example", "X@c.example"])
+  result = envelope_for("root", ["x@a.example", "x@b.example", "X@c.example"])
   expect result.sender == "root" and not result.sender_move.has_moved
   expect result.sent_to() == ["x@b.example", "x@c.example"]
   expect result.summary() == ["1 moved", "2 moved", "2 merged"]
 }
 
 test "an unreadable recipient doesn't hold up the others" {
-  result = rewritten("", [
+  result = envelope_for("", [
     "Bob <bob@old.example>",
     "bob@old.example(Bob)",
     "=?a?Q?x,y?=@old.example",
@@ -114,16 +114,16 @@ test "an unreadable recipient doesn't hold up the others" {
 
 test "an unreadable sender fails the call" {
   recipients: List<Str> = ["bob@old.example", "<"]
-  expect rewritten("<bob@old.example> SIZE=100", recipients[..each(0..=2)]) fails :white_space
+  expect envelope_for("<bob@old.example> SIZE=100", recipients[..each(0..=2)]) fails :white_space
 }
 
 test "an envelope needs no recipients" {
-  result = rewritten("<zed@else.example>", [])
+  result = envelope_for("<zed@else.example>", [])
   expect result.sender == "<zed@else.example>" and result.deliveries == [] and result.outcomes == []
 }
 
 test "a merged recipient's outcome has the address that the sender used" {
-  result = rewritten("", ["<ROBERT@new.example.>", "<Bob@old.example>"])
+  result = envelope_for("", ["<ROBERT@new.example.>", "<Bob@old.example>"])
   expect result.sent_to() == ["<ROBERT@new.example.>"]
   expect result.summary() == ["1", "1 moved merged"]
   expect result.outcomes[1] is :served(service)
@@ -132,6 +132,6 @@ test "a merged recipient's outcome has the address that the sender used" {
 }
 
 test "two mailboxes that look alike in the log aren't merged" {
-  expect rewritten("", ["\u{202d}@a.example", "\u{202e}@a.example"]).summary()
+  expect envelope_for("", ["\u{202d}@a.example", "\u{202e}@a.example"]).summary()
     == ["1 moved", "2 moved"]
 }

@@ -1,14 +1,9 @@
 // The limits that README.md gives, which the owner has decided to keep.
 
-import ../readdress { rewrite }
 import ../src/headers { BadHeader }
-import ../src/moves { Table }
+import ./helpers { sent }
 
-fn sent(message: [u8]) -> List<u8> {
-  rewrite(Table.parse("move bob@old.example robert@new.example"), message).visible.headers
-}
-
-fn merged_with(name: [u8]) -> List<u8> {
+fn merged_with(name: [u8]) -> Text {
   sent(concat(["To: robert@new.example\nCc: ", name, " <bob@old.example>\n"]))
 }
 

@@ -1,16 +1,7 @@
 // An entry with no name borrows one from the duplicates that are merged into it.
 
-import ../readdress { Change, Part, Rewritten, rewrite }
-import ../src/moves { Table }
-
-const rules = """
-  move sales.old.example  new.example
-  move bob@old.example    robert@new.example
-  """
-
-fn rewritten(message: [u8]) -> Rewritten { rewrite(Table.parse(rules), message) }
-
-fn sent(message: Str) -> Text { rewritten(message).visible.headers.utf8_lossy() }
+import ../readdress { Change, Part }
+import ./helpers { rewritten, sent }
 
 test "a merged entry's name is kept, and that adds no change" {
   result = rewritten("To: robert@new.example\nCc: Bob Ng <bob@old.example>\n").visible

@@ -1,7 +1,7 @@
 // A tagged address, such as ann+payroll@, follows its owner's rule.
 
-import ../readdress { Change, Part, Rewritten, rewrite }
-import ../src/moves { Table }
+import ../readdress { Change, Part }
+import ./helpers { rewritten, sent }
 
 const rules = """
   move sales.old.example   new.example
@@ -15,16 +15,14 @@ const rules = """
   move help@old.example    desk+it@new.example
   """
 
-fn rewritten(message: Str) -> Rewritten { rewrite(Table.parse(rules), message) }
-
 // What a To header's list becomes, unfolded.
-fn sent(list: Str) -> Text {
-  headers = rewritten("To: {list}\n").visible.headers.utf8_lossy()
+fn moved_list(list: Str) -> Text {
+  headers = sent("To: {list}\n", rules)
   headers.replace("\n ", " ").trim_prefix("To: ").trim_suffix("\n")
 }
 
 test "an exception's tagged address stays, while others follow their domain" {
-  result = rewritten("To: dee+orders@sales.old.example, eve+x@sales.old.example\n").visible
+  result = rewritten("To: dee+orders@sales.old.example, eve+x@sales.old.example\n", rules).visible
   expect result.headers == "To: dee+orders@sales.old.example, eve+x@new.example\n"
   expect result.changes == [
     Change { field: :to, old_address: "eve+x@sales.old.example", new_address: "eve+x@new.example" },
@@ -32,39 +30,41 @@ test "an exception's tagged address stays, while others follow their domain" {
 }
 
 test "two people whom a rule keeps apart aren't merged for having the same tag" {
-  result = rewritten("To: ann+payroll@sales.old.example\nCc: ann+payroll@hr.old.example\n").visible
+  result =
+    rewritten("To: ann+payroll@sales.old.example\nCc: ann+payroll@hr.old.example\n", rules).visible
   expect result.headers == "To: ann+payroll@new.example\nCc: ann.lee+payroll@new.example\n"
   expect result.changes.map(change => change.merged_into) == [none, none]
 }
 
 test "a tag is carried over whole, in its own case" {
-  expect sent("BOB+News@old.example, Cy+a+b@old.example, help+42@old.example")
+  expect moved_list("BOB+News@old.example, Cy+a+b@old.example, help+42@old.example")
     == "robert+News@new.example, Cy+a+b@new.example, desk+it+42@new.example"
 }
 
 test "a rule for a tagged address covers that address alone, and adds nothing to its target" {
-  expect sent("bob+fax@old.example, bob+jobs@old.example, bob+fax+2@old.example")
+  expect moved_list("bob+fax@old.example, bob+jobs@old.example, bob+fax+2@old.example")
     == "bob+fax@old.example, jobs@new.example, robert+fax+2@new.example"
 }
 
 test "a tag may need quotes, or be just a plus, but can't begin the local part" {
-  expect sent(`"bob+a b"@old.example, bob+@old.example, +bob@old.example`)
+  expect moved_list(`"bob+a b"@old.example, bob+@old.example, +bob@old.example`)
     == `"robert+a b"@new.example, robert+@new.example, +bob@old.example`
 }
 
 test "a tag is found however it's quoted" {
   local = each(`"bob+a.b"`, `"bob\+a.b"`, `"bob+a".b`, `bob+a."b"`)
-  expect sent("{local}@old.example") == "robert+a.b@new.example"
+  expect moved_list("{local}@old.example") == "robert+a.b@new.example"
 }
 
 test "an owner's exception, or move to a domain, leaves the local part as written" {
-  expect sent(`"DEE\+a"@Sales.Old.Example., "CY\+a" . b@old.example`)
+  expect moved_list(`"DEE\+a"@Sales.Old.Example., "CY\+a" . b@old.example`)
     == `"DEE\+a"@Sales.Old.Example., "CY\+a" . b@new.example`
 }
 
 test "tags count in merging, and are in the list of changes" {
   to = "To: robert@new.example, robert+news@new.example\n"
-  result = rewritten("{to}Cc: bob+NEWS@old.example, bob+x@old.example\nBcc: bob+x@old.example\n")
+  result =
+    rewritten("{to}Cc: bob+NEWS@old.example, bob+x@old.example\nBcc: bob+x@old.example\n", rules)
   moved = Change {
     field: :cc,
     old_address: "bob+x@old.example",
