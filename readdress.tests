@@ -70,6 +70,17 @@ test "every address header is rewritten, and a blind one is set apart" {
   expect unused == Part {}
 }
 
+test "a header that's written again keeps its name's case, but no space before its colon" {
+  result = rewritten("tO : bob@old.example\n").visible
+  expect result.headers == "tO: robert@new.example\n"
+  expect result.changes.map(change => change.field) == [:to]
+}
+
+test "a domain is respelled by a move whose target has it in another case" {
+  expect sent("To: bob@OLD.example\n", "move bob@old.example robert@old.example")
+    == "To: robert@old.example\n"
+}
+
 test "other headers, untouched ones and the body are left alone" {
   top =
     "Return-Path: <ann@old>\nSubject: (\"ann@old {"x".repeat(99)}\nTO :cy@old ,,\n\t dee@sales\n"
@@ -106,6 +117,13 @@ test "a refusal says which header is at fault" {
   expect sent("To: a@x,\n b@x\nCc: \"c\n") fails BadHeader { line: 3, fault: :unclosed_quote }
   expect sent("To: a@x\nBcc: a@\n") fails BadHeader { line: 2, fault: :bad_address }
   expect sent("To: {"a".repeat(999)}@x\n") fails BadHeader { line: 1, fault: :cannot_fold }
+}
+
+test "an unclosed quote is reported ahead of a malformed address in an earlier header" {
+  expect sent("To: ann@\nCc: \"Bob <bob@old.example>\n") fails BadHeader(bad)
+    and bad.message() == "line 2: a quotation mark isn't closed"
+  expect sent("To: ann@\nCc: Bob <bob@old.example>\n") fails BadHeader(bad)
+    and bad.message() == "line 1: an address is malformed"
 }
 
 test "a mailbox isn't taken for a group's name or a source route" {

@@ -57,6 +57,7 @@ test fault {
   "move *.a b"               => some(BadRule { line: 1, fault: :bad_name })
   "move @a b"                => some(BadRule { line: 1, fault: :bad_name })
   "move a b,spy@c"           => some(BadRule { line: 1, fault: :bad_name })
+  "send [a@b]"               => some(BadRule { line: 1, fault: :bad_name })
   "move \"x@a b"             => some(BadRule { line: 1, fault: :bad_name })
 }
 
@@ -88,6 +89,12 @@ test "a rule that has lost its domain, or a part of it, is refused" {
   reason: RuleFault = if rule.starts_with("keep") { :kept_has_no_dot } else { :target_has_no_dot }
   expect fault(rule) == BadRule { line: 1, fault: reason }
   expect fault("move a b\n{rule}") == BadRule { line: 2, fault: reason }
+}
+
+test "a domain's move to a mailbox is reported ahead of a lost dot, and that ahead of a conflict" {
+  expect fault("move old.example robert@new") == BadRule { line: 1, fault: :domain_to_mailbox }
+  expect fault("move bob@old.example new.example\nmove bob@old.example robert")
+    == BadRule { line: 2, fault: :target_has_no_dot }
 }
 
 test "a domain needs no dot otherwise" {

@@ -74,9 +74,15 @@ test "a header is refused if merging would put it in doubt" {
     `=?a?Q?(?= <a@x>, "Bob :(" <bob@old.example>, [:)] <c@x>`,
     `=?a?Q?[?= <a@x>, "Bob [HR]" <bob@old.example>, c@[10.0.0.1]`,
   )
-  expect sent("Cc: {cc}\n") succeeds
-  message = "To: robert@new.example\nCc: {cc}\n"
-  expect sent(message) fails BadHeader { line: 2, fault: :two_readings }
+  header = "{each("Cc", "Bcc")}: {cc}\n"
+  expect sent(header) succeeds
+  expect sent("To: robert@new.example\n{header}") fails BadHeader { line: 2, fault: :two_readings }
+}
+
+test "a header in doubt is refused for that, though it has an address in square brackets too" {
+  to = `Mary [a@x] <m@x>, =?a?Q?"?=, ann@old.example, =?a?Q?"?= <cy@x>`
+  expect sent("To: {to}\n") fails BadHeader(bad)
+    and bad.message() == "line 1: an encoded word overlaps a quoted string or a comment"
 }
 
 // Bob stands in Cc among the others, and is merged. He may lend his name to a To like that Cc.

@@ -1,7 +1,7 @@
 // The limits that README.md gives, which the owner has decided to keep.
 
 import ../src/headers { BadHeader }
-import ./helpers { sent }
+import ./helpers { rewritten, sent }
 
 fn merged_with(name: [u8]) -> Text {
   sent(concat(["To: robert@new.example\nCc: ", name, " <bob@old.example>\n"]))
@@ -23,6 +23,13 @@ test "raw bytes are read as ASCII" {
 test "an address with no comma after it is part of the next name" {
   expect merged_with("mary@else.example Bob") == "To: robert@new.example\n"
   expect merged_with("mary@else.example [HR, Sales] Bob") == "To: robert@new.example\n"
+}
+
+test "a comma in square brackets doesn't end an entry, even if they close in a later name" {
+  name = "mary@else.example [Sales, Bob [HR]"
+  result = rewritten("To: robert@new.example\nCc: {name} <bob@old.example>\n").visible
+  expect result.headers == "To: robert@new.example\n"
+  expect result.changes.map(change => change.name) == [name]
 }
 
 test "an unquoted comma splits a name" {

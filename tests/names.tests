@@ -173,3 +173,17 @@ test "a name is borrowed beside an odd encoded word that it has no effect on" {
   expect sent("To: {to.replace("#", "robert@new.example")}\nCc: {name} <bob@old.example>\n")
     == "To: {to.replace("#", "{name} <robert@new.example>")}\n"
 }
+
+test "a name is lent to the entry that has the same tag, and not to its owner's" {
+  expect sent(
+    "To: robert@new.example, robert+news@new.example\nCc: Bob Ng <bob+news@old.example>\n"
+  ) == "To: robert@new.example, Bob Ng <robert+news@new.example>\n"
+}
+
+test "a header that can't borrow one name borrows none" {
+  to = "To: =?utf-8?Q?12\"?= <a@x>, robert@new.example, ann@new.example\n"
+  cc = "Cc: # <bob@old.example>, Ann Lee <ann@old.example>\n"
+  expect sent(to + cc.replace("#", `"Ng, Bob"`)) == to
+  expect sent(to + cc.replace("#", "Bob Ng")).lines()
+    == [`To: =?utf-8?Q?12"?= <a@x>, Bob Ng <robert@new.example>,`, " Ann Lee <ann@new.example>"]
+}
