@@ -6,6 +6,7 @@ must only panic explicitly
 part proofs/readdress, proofs/envelope
 
 import ./src/borrowing { are_named, borrow_names }
+import ./src/doubt { is_in_doubt_after_merging }
 import ./src/drafts {
   Draft, are_drafts_of, are_marked, mark_duplicates, moved_drafts, tokenize_headers,
 }
@@ -19,7 +20,7 @@ import ./src/headers { BadHeader, Field, Header, is_one_header, split_headers }
 import ./src/log_text { for_log, is_safe_to_log }
 import ./src/moves { Table }
 import ./src/smtp_address { AddressFault, SmtpAddress }
-import ./src/tokens { is_in_doubt, is_one_line, unfolded }
+import ./src/tokens { is_one_line, unfolded }
 
 // What happened to one mailbox in one header: it moved, or was merged, or both. Its text has U+FFFD
 // for anything that could forge a line in a log.
@@ -151,9 +152,8 @@ fn write(draft: Draft, usual_ending: Str) -> Part fails HeaderFault {
   // An empty Cc is illegal, and an empty Bcc says that there were blind copies.
   if is_emptied(entries) { return Part { changes } }
 
-  // A duplicate may be all that kept an encoded word's bracket from closing beyond an address.
   items = spell_entries(entries)
-  if entries.any(entry => entry.is_duplicate()) and is_in_doubt(items.join(" ")) {
+  if entries.any(entry => entry.is_duplicate()) and is_in_doubt_after_merging(items.join(" ")) {
     fail :two_readings
   }
 

@@ -1,6 +1,8 @@
-import ./tokens { tokenize }
+import ./doubt { trusted_tokens }
 
-fn address(local: Str, domain: Str) -> Address { Address.parse(tokenize(local), tokenize(domain)) }
+fn address(local: Str, domain: Str) -> Address {
+  Address.parse(trusted_tokens(local), trusted_tokens(domain))
+}
 
 fn respell(local: Str, domain: Str) -> Text { address(local, domain).spelled() }
 

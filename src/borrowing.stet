@@ -4,11 +4,11 @@
 part proofs/borrowing
 
 import ./address { MailboxKey }
+import ./doubt { is_loan_harmless }
 import ./drafts { Draft }
 import ./entries { Entry, spell_entries }
 import ./folding { can_fold }
 import ./headers { Field }
-import ./tokens { Token, find_kind, overreaches, tokenize }
 
 // The name that a duplicate would lend to whichever entry stays for its mailbox.
 data Offer { mailbox: MailboxKey, name: List<u8> }
@@ -96,7 +96,7 @@ fn borrow(edit entries: List<Entry>, names: Names) {
   prove entries == with_names(old entries, names)
 
   // It's better to go without names than to have the message refused or misread.
-  if entries.any(entry => entry.has_borrowed()) and not can_be_sent(entries) {
+  if entries.any(entry => entry.has_borrowed()) and not can_keep_names(entries) {
     drop_borrowed_names(edit entries)
   }
 }
@@ -107,25 +107,17 @@ fn drop_borrowed_names(edit entries: List<Entry>) {
   }
 }
 
-// Brackets can make a word too long to fold. And to a reader that knows nothing of encoded words, a
-// name's quotes or comments can change where something that such a word opens is closed.
-fn can_be_sent(entries: [Entry]) -> Bool {
-  text = spell_entries(entries).join(" ")
-  tokens = tokenize(text) catch _ { return false }
-  if not can_fold(text) { return false }
-  if find_kind(tokens, :loose_word) is none { return true }
+fn can_keep_names(entries: [Entry]) -> Bool {
+  list = spell_entries(entries).join(" ")
 
-  var unnamed = copy entries
-  drop_borrowed_names(edit unnamed)
-  old_text = spell_entries(unnamed).join(" ")
-  old_tokens = tokenize(old_text) catch _ { return false }
-  punctuation(tokens) == punctuation(old_tokens)
-    or not (overreaches(text, tokens) or overreaches(old_text, old_tokens))
+  // The brackets that come with a name can make an address too long to fold.
+  can_fold(list) and is_loan_harmless(list, () => spelled_without_names(entries))
 }
 
-// Leaves out all that a name of plain words adds.
-fn punctuation(tokens: [Token]) -> List<Token> {
-  tokens.filter(token => token.kind is not :space | :atom | :open_angle | :close_angle)
+fn spelled_without_names(entries: [Entry]) -> List<u8> {
+  var unnamed = copy entries
+  drop_borrowed_names(edit unnamed)
+  spell_entries(unnamed).join(" ")
 }
 
 pub spec fn has_borrowed_nothing(entries: [Entry]) -> Bool {
@@ -174,7 +166,7 @@ spec fn are_first_names(offers: [Offer], names: Names) -> Bool {
 // Every entry that can borrow does, unless the header couldn't then be sent.
 spec fn is_borrowing(entries: [Entry], names: Names, named: [Entry]) -> Bool {
   lent = with_names(entries, names)
-  named == if can_be_sent(lent) returns _ and can_be_sent(lent) { lent } else { entries }
+  named == if can_keep_names(lent) returns _ and can_keep_names(lent) { lent } else { entries }
 }
 
 spec fn with_names(entries: [Entry], names: Names) -> [Entry] {

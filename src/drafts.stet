@@ -2,12 +2,13 @@
 
 part proofs/drafts
 
+import ./doubt { trusted_tokens }
 import ./entries { Entry, Mailbox, parse_entries }
 import ./faults { HeaderFault }
 import ./headers { BadHeader, Field, Header }
 import ./merging { Identity, Listing, Role, choose_keepers }
 import ./moves { Table }
-import ./tokens { Token, is_whole, tokenize }
+import ./tokens { Token, is_whole }
 
 // A header that's being rewritten. It has no entries unless it holds addresses.
 pub data Draft { header: Header, entries: List<Entry> }
@@ -24,7 +25,7 @@ pub fn tokenize_headers(headers: [Header]) -> List<List<Token>> fails BadHeader 
 }
 
 fn tokens_of(header: Header) -> List<Token> fails HeaderFault {
-  if header.field is none { [] } else { tokenize(header.value) }
+  if header.field is none { [] } else { trusted_tokens(header.value) }
 }
 
 // The drafts borrow from `tokens`, which has each header's.

@@ -1,8 +1,8 @@
-import ./tokens { tokenize }
+import ./doubt { trusted_tokens }
 
 // Shows each address, with brackets for a group, "?" for no domain and "()" for comments.
 fn outline(value: Str) -> Text {
-  tokens = tokenize(value)
+  tokens = trusted_tokens(value)
   parts: List<Text> = parse_entries(tokens).map(entry => match entry {
     :mailbox(mailbox) => mailbox.address.spelled()
     :no_domain(_) => "?"
@@ -50,7 +50,7 @@ test "a list whose addresses are in doubt is refused" {
 }
 
 fn readdressed(value: Str, local: Str) -> Text {
-  tokens = tokenize(value)
+  tokens = trusted_tokens(value)
   entries = parse_entries(tokens)
   [:mailbox(mailbox)] = entries else panic("expected one mailbox")
   Mailbox { ..mailbox, new_address: Address { local, domain: "new" } }.spelled().utf8_lossy()
@@ -63,7 +63,7 @@ test readdressed {
 }
 
 fn named_bob(value: Str) -> Text {
-  tokens = tokenize(value)
+  tokens = trusted_tokens(value)
   entries = parse_entries(tokens)
   [:mailbox(mailbox)] = entries else panic("expected one mailbox")
   Mailbox { ..mailbox, borrowed_name: concat(["Bob"]) }.spelled().utf8_lossy()

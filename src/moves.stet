@@ -3,8 +3,9 @@
 import unicode
 
 import ./address { Address, MailboxKey, domain_key, parse_domain }
+import ./doubt { trusted_tokens }
 import ./faults { HeaderFault }
-import ./tokens { Token, find_kind, tokenize }
+import ./tokens { Token, find_kind }
 
 type Rule = keep | to_domain(Text) | to_mailbox(Address)
 
@@ -122,7 +123,7 @@ fn Table.add(edit self, source: Source, rule: Rule) fails RuleFault {
 }
 
 fn parse_rule(line: [u8]) -> (Place, Rule) {
-  tokens = tokenize(line)
+  tokens = trusted_tokens(line)
   match tokens.split_where(token => token.kind is :space) {
     [[verb], source] if verb.text == "keep" => (parse_place(source), :keep)
     [[verb], source, target] if verb.text == "move" => match parse_place(target) {

@@ -1,4 +1,5 @@
-// What's quoted, commented or in square brackets to a reader that knows nothing of encoded words.
+// What's quoted, commented or in square brackets to a plain reader, which is one that knows nothing
+// of encoded words. doubt.stet compares that with this library's own reading.
 
 pub data PlainReading {
   // Says of each byte whether a quoted string, a comment or a literal is open before it.

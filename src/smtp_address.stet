@@ -2,7 +2,7 @@
 
 import ./address { Address, join_dotted, parse_domain }
 import ./faults { HeaderFault }
-import ./tokens { Token, find_kind, is_whole, text_of, tokenize_plain }
+import ./tokens { Token, find_kind, is_whole, text_of, tokenize_smtp }
 
 // Why an address in an envelope is unreadable.
 pub table AddressFault | message: Str {
@@ -41,7 +41,7 @@ pub fn SmtpAddress.parse(text: [u8]) -> SmtpAddress fails AddressFault {
   decoded = text.utf8() else fail :not_utf8
   if decoded.has_controls() { fail :control_character }
 
-  tokens = tokenize_plain(text) catch _ { fail :malformed }
+  tokens = tokenize_smtp(text) catch _ { fail :malformed }
   if tokens.any(token => token.kind is not :quoted and token.text.has(' ')) { fail :white_space }
 
   // SMTP has no escapes in a literal, so the next server would end one at another "]".

@@ -1,11 +1,11 @@
 // Splits the value of an address header into the tokens of RFC 5322. A quoted string, a comment or
 // an encoded word is one token, so later steps can't mistake what's inside it for an address.
 //
-// This works on bytes, since real names come in all sorts of character sets.
+// This works on bytes, since real names come in all sorts of character sets. It only splits, and
+// doubt.stet says whether the tokens can be trusted.
 
 import ./encoded_words { EncodedWord }
 import ./faults { HeaderFault }
-import ./plain_reading { PlainReading }
 
 pub type Kind =
   | space  // This includes the line breaks of a folded header.
@@ -34,11 +34,6 @@ pub fn tokenize(value: [u8]) -> List<Token> fails HeaderFault {
     every token in result { is_whole(token.kind, token.text) }
   }
 
-  // **Nothing else can hide an address,** apart from an encoded word.
-  claim if succeeds {
-    every token in result { hides_no_address(token) }
-  }
-
   var tokens = List<Token>(), rest = value
   while not rest.is_empty() {
     (kind, size) = first_token(rest)
@@ -46,13 +41,11 @@ pub fn tokenize(value: [u8]) -> List<Token> fails HeaderFault {
     rest = rest[size..]
   }
 
-  if has_two_readings(value, tokens) { fail :two_readings }
-  if tokens.any(has_bracketed_address) { fail :bracketed_address }
   tokens
 }
 
 // The same for an envelope, which has no encoded words, so "=?" is ordinary text.
-pub fn tokenize_plain(value: [u8]) -> List<Token> fails HeaderFault {
+pub fn tokenize_smtp(value: [u8]) -> List<Token> fails HeaderFault {
   claim if succeeds { text_of(result) == value }
   claim if succeeds {
     every token in result { is_whole(token.kind, token.text) }
@@ -67,52 +60,6 @@ pub fn tokenize_plain(value: [u8]) -> List<Token> fails HeaderFault {
   }
 
   tokens
-}
-
-// Whether `tokenize` would find that this has two readings. That takes an encoded word.
-pub fn is_in_doubt(value: [u8]) -> Bool {
-  if not value.contains("=?") { return false }
-  _ = tokenize(value) catch fault { return fault is :two_readings }
-  false
-}
-
-// A "[" that's left open in one entry can close in a later one, and take in everyone between them.
-fn has_bracketed_address(token: Token) -> Bool {
-  token.kind is :literal and token.text.any(byte => byte is '@' | '<')
-}
-
-fn has_two_readings(value: [u8], tokens: [Token]) -> Bool {
-  proved require text_of(tokens) == value
-  proved require every token in tokens { token.text.size > 0 }
-
-  if not overreaches(value, tokens) { return false }
-
-  // A lone quote or bracket may close in a later quoted name, as in =?a?Q?12"?= <a@x>, "B" <b@x>.
-  // That only leaves the name's other quote open in its place.
-  loose = tokens.filter(token => token.kind is :loose_word).flat_map(token => copy token.text)
-  is_lone = loose.count(byte => byte is '"' | '(' | ')' | '[' | ']') == 1
-  not (is_lone and PlainReading.of(value).has_unclosed)
-}
-
-// A reader that keeps to RFC 5322 lets a quotation mark or a bracket in a loose word open
-// something. That's harmless if it never closes, or holds only more words, as when a long name is
-// cut into several. Otherwise it overreaches, and hides recipients from that reader.
-pub fn overreaches(value: [u8], tokens: [Token]) -> Bool {
-  proved require text_of(tokens) == value
-  proved require every token in tokens { token.text.size > 0 }
-
-  if find_kind(tokens, :loose_word) is none { return false }
-  is_enclosed = PlainReading.of(value).is_enclosed
-
-  var start = 0
-  for at, token in tokens {
-    invariant start + text_of(tokens[at..]).size == value.size
-
-    if is_enclosed[start] and token.kind is not :space | :atom | :loose_word { return true }
-    start += token.text.size
-  }
-
-  false
 }
 
 fn first_token(text: [u8]) -> (Kind, Size) fails HeaderFault {
@@ -280,12 +227,6 @@ pub spec fn is_whole(kind: Kind, text: [u8]) -> Bool {
     :open_angle => text == "<"
     :close_angle => text == ">"
   }
-}
-
-// Whether each "@" and "<" in the token is read as one, or else is quoted, commented or encoded.
-spec fn hides_no_address(token: Token) -> Bool {
-  token.kind is :at_sign | :open_angle | :quoted | :comment | :loose_word
-    or every byte in token.text { byte is not '@' | '<' }
 }
 
 spec fn is_special(byte: u8) -> Bool {

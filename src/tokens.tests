@@ -31,15 +31,6 @@ test "what isn't closed, or was never opened, is refused" {
   expect kinds(each("a)", "a]", `a\b`, "a\u{0}")) fails :unexpected_character
 }
 
-test "an encoded word can't start a quoted string or a literal that hides a recipient" {
-  value = each(
-    `=?a?Q?"?=", a@x, "=?a?Q?"?=`,
-    "=?a?Q?x@y(?=[), a@x, b@[1]",
-    "=?a?Q?x@[?=(], a@x, b@[)=?a?Q?]?=",
-  )
-  expect kinds(value) fails :two_readings
-}
-
 test "a quoted string's content has no quotes, escapes or folds" {
   expect tokenize("\"a\\\"b\\\\\r\n c\"")[0].content() == `a"b\ c`.bytes
 }

@@ -2,11 +2,11 @@
 
 import ../readdress { rewrite, rewrite_envelope }
 import ../src/address { Address }
+import ../src/doubt { trusted_tokens }
 import ../src/entries { parse_entries }
 import ../src/headers { split_headers }
 import ../src/moves { Table }
 import ../src/smtp_address { SmtpAddress }
-import ../src/tokens { tokenize }
 
 // Each "#" becomes a number, so that nobody is listed twice.
 table Piece   | text: Str {
@@ -33,7 +33,7 @@ type Separator = comma | spaced_comma | semicolon
 data Reading { entries: List<Text>, quotes_and_comments: List<Text> }
 
 fn reading(message: [u8]) -> Reading {
-  tokens = tokenize(split_headers(message).0[0].value)
+  tokens = trusted_tokens(split_headers(message).0[0].value)
   entries: List<Text> = parse_entries(tokens).map(entry => match entry {
     :mailbox(mailbox) => "{mailbox.address.spelled()} {mailbox.display_name()}"
     :no_domain(_) => "no domain"
@@ -140,7 +140,7 @@ test "whatever is in a tag, it's read back after its owner's new name" (picks: T
   escaped = tag.replace(`\`, `\\`).replace(`"`, `\"`)
   (target, name) = each(("rob", "rob"), ("desk+it", "desk+it"), (`"r \"b"`, `r "b`))
   result = rewrite(Table.parse("move bob@old {target}@new"), "To: \"bob{escaped}\"@old\n")
-  tokens = tokenize(split_headers(result.visible.headers).0[0].value)
+  tokens = trusted_tokens(split_headers(result.visible.headers).0[0].value)
 
   expect parse_entries(tokens) is [:mailbox(mailbox)]
     and mailbox.address == Address { local: "{name}{tag}", domain: "new" }
@@ -170,7 +170,7 @@ const odd_rules = """
 fn addressed_to(text: [u8]) -> List<u8> { concat(["To: ", text, "\n"]) }
 
 fn first_address(message: [u8]) -> Address? {
-  tokens = tokenize(split_headers(message).0[0].value)
+  tokens = trusted_tokens(split_headers(message).0[0].value)
   if parse_entries(tokens) is [:mailbox(mailbox)] { mailbox.address } else { none }
 }
 
