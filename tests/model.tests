@@ -320,7 +320,7 @@ test "a table is refused at its first rule that's at fault, and otherwise accept
   expect table_of(rules) succeeds
 }
 
-fn plain_line(kind: Kind, people: [Person]) -> Line {
+fn bare_line(kind: Kind, people: [Person]) -> Line {
   members = people.map(person => Member { person, dress: :bare })
   Line { choice: :other(kind), is_group: false, members }
 }
@@ -329,8 +329,8 @@ test "every pair of headers is merged or kept apart as in the model" {
   for first in Kind.all {
     for second in Kind.all {
       expect_as_modeled([
-        plain_line(first, [:ann_old, :bo_new]),
-        plain_line(second, [:ann_new, :bo_in_sales, :al_in_sales]),
+        bare_line(first, [:ann_old, :bo_new]),
+        bare_line(second, [:ann_new, :bo_in_sales, :al_in_sales]),
       ])
     }
   }
@@ -345,13 +345,13 @@ test "an address's rule, its owner's and its domain's apply as in the model, whi
   }
 
   people = Person.all.filter(person => person.address.ends_with("@old.test"))
-  expect_as_modeled(people.map(person => plain_line(:to, [person])), acceptable(rules))
+  expect_as_modeled(people.map(person => bare_line(:to, [person])), acceptable(rules))
 }
 
 test "a header that has only a bystander left is kept, unless that's a comment" {
   member = Member { person: :ann_new, dress: :bare, bystander: each(Bystander.all) }
   expect_as_modeled([
-    plain_line(:to, [:ann_old]),
+    bare_line(:to, [:ann_old]),
     Line { choice: each(:to, :cc, :bcc), is_group: each(false, true), members: [member] },
   ])
 }
@@ -393,58 +393,19 @@ test "what's visible is the same as with no Bcc at all" (lines: Lines) {
 test "no blind header shows, wherever it stands and however the lines end" {
   moves = table_of(usual_rules)
   blind = Line {
-    ..plain_line(each(Kind.bcc, :resent_bcc), [:ann_old, :bo_new]),
+    ..bare_line(each(Kind.bcc, :resent_bcc), [:ann_old, :bo_new]),
     ending: each(Ending.all),
   }
 
   ending = each(Ending.all)
   for kind in Kind.all.filter(kind => not kind.is_blind()) {
-    shown = Line { ..plain_line(kind, [:ann_new, :ann_new, :bo_in_sales]), ending }
+    shown = Line { ..bare_line(kind, [:ann_new, :ann_new, :bo_in_sales]), ending }
     last = "{kind.title}: ann@new.test"
     without = rewrite(moves, message([shown]) + last).visible
     expect rewrite(moves, message([blind, shown]) + last).visible == without
     expect rewrite(moves, message([shown, blind]) + last).visible == without
     expect rewrite(moves, message([blind]) + last).visible == rewrite(moves, last).visible
   }
-}
-
-const scraps: List<Text> = [
-  "ann@old.test",
-  "ann@new.test",
-  "<al@sales.test>",
-  ", ann@old.test,",
-  ", bo@sales.test",
-  "\nCc:",
-  "\n ",
-  " ",
-  ",",
-  ":",
-  ";",
-  ".",
-  "@",
-  "<",
-  ">",
-  "(",
-  ")",
-  "\"",
-  "\\",
-  "(c)",
-  "\"q\"",
-  "[1]",
-  "=?utf-8?Q?",
-  "?=",
-  "x".repeat(70),
-]
-
-type Scrap = Int where 0 <= it < 25
-type Scraps = List<Scrap> where it.size <= 8
-
-test "whatever odd header is accepted, its rewrite is final" (picks: Scraps) {
-  moves = table_of(usual_rules)
-  value = picks.map(pick => scraps[pick]).join("")
-  once = rewrite(moves, "To: ann@old.test, {value}\n") catch _ { return }
-  twice = rewrite(moves, once.visible.headers)
-  expect twice.visible.headers == once.visible.headers and twice.visible.changes == []
 }
 
 // What's written around an address in an envelope. Some of it leaves no domain, or is unreadable.

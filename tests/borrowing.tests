@@ -2,6 +2,8 @@
 
 import ../readdress { Change, Part }
 import ./helpers { rewritten, sent }
+import ./odd_names { Name, Names, list_of }
+import ./plain_reader { listed_plainly }
 
 test "a merged entry's name is kept, and that adds no change" {
   result = rewritten("To: robert@new.example\nCc: Bob Ng <bob@old.example>\n").visible
@@ -186,4 +188,48 @@ test "a header that can't borrow one name borrows none" {
   expect sent(to + cc.replace("#", `"Ng, Bob"`)) == to
   expect sent(to + cc.replace("#", "Bob Ng")).lines()
     == [`To: =?utf-8?Q?12"?= <a@x>, Bob Ng <robert@new.example>,`, " Ann Lee <ann@new.example>"]
+}
+
+// To is rewritten with the lender's name and without. Returns whether that made a difference.
+fn expect_loan_to_list_the_same(to: Str, name: Str) -> Bool {
+  lent = sent("To: {to}\nCc: {name} <bob@old.example>\n") catch _ { return false }
+  unlent = sent("To: {to}\nCc: <bob@old.example>\n")
+  expect listed_in(lent) == listed_in(unlent)
+  lent != unlent
+}
+
+fn listed_in(to: Str) -> List<Text> { listed_plainly(to.trim_prefix("To:").replace("\n", "")) }
+
+test "a name is lent just if its signs are harmless, and a plain reader finds the same people" {
+  (form, unlent) = each(
+    ("A#B", `()<>[]:;,\"@`),
+    ("A [#]", none),
+    ("=?a?Q?A#B?=", `()<>[]:;,\"@`),
+    ("=?utf-8*#?Q?A?=", `()<>[]:;,\"@`),
+    (`"A\#B"`, "@"),
+    (`A (\#) B`, ""),
+  )
+
+  for byte in ' '..='~' {
+    sign = "{Char(byte)}"
+    name = form.replace("#", sign)
+
+    // These would end the encoded word, or the entry, so they wouldn't be in the name.
+    if form.starts_with("=?") and sign is " " | "?" { continue }
+    if form == "A#B" and sign is "," | ";" | ":" { continue }
+
+    is_lent = expect_loan_to_list_the_same("a@x, robert@new.example, z@x", name)
+    expect is_lent == (unlent is some(signs) and not signs.contains(sign))
+  }
+}
+
+test "a plain reader finds the same people after a loan between any two names" {
+  to = "{list_of([each(Name.all)])}, {each("", `"" `)}<robert@new.example>, {list_of([each(Name.all)])}"
+  for bob in Name.all { _ = expect_loan_to_list_the_same(to, bob.text) }
+}
+
+test "and after a loan among any names" (before: Names, bob: Names, after: Names) {
+  parts = [list_of(before), "robert@new.example", list_of(after)]
+  to = parts.filter(part => not part.is_empty()).join(", ")
+  _ = expect_loan_to_list_the_same(to, bob.first_items(2).map(name => name.text).join(" "))
 }
