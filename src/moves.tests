@@ -109,7 +109,3 @@ test "a domain needs no dot otherwise" {
   )
   expect fault(rule) is none
 }
-
-test "a target that has a dot and no \"@\" is taken for a domain" {
-  expect destination("move bob@old.example robert.ng", "bob", "old.example") == "bob@robert.ng"
-}

@@ -1,9 +1,7 @@
 // Square brackets never hide a recipient's address.
 
-import ../readdress { rewrite_envelope }
 import ../src/headers { BadHeader }
-import ../src/moves { Table }
-import ./helpers { sent, usual_rules }
+import ./helpers { sent }
 
 fn mary_zed_and_bob(field: Str, mary: [u8], bob: [u8]) -> List<u8> {
   concat([
@@ -48,12 +46,6 @@ test "brackets are accepted if they hold no address, or are quoted, commented or
   )
   expect sent("To: {to.replace("#", "bob@old.example")}\n")
     == "To: {to.replace("#", "robert@new.example")}\n"
-}
-
-test "an envelope's item is one address, so its brackets may hold anything" {
-  item = each("mary@[a@b]", "<mary@[<]>")
-  expect rewrite_envelope(Table.parse(usual_rules), "", [item.bytes]).deliveries
-    == [copy item.bytes]
 }
 
 test "whatever signs two names have, everyone from one to the other stays, or it's refused" {

@@ -5,6 +5,23 @@ import ./helpers { sent }
 import ./odd_names { Name, Names, list_of }
 import ./plain_reader { read_plainly }
 
+test "an encoded word can't make a recipient out of a quoted name" {
+  to = `To: =?a?Q?"?=, ann@old, =?a?Q?"?= <cy@x>`
+  expect sent("{to}\nCc: ann@new\n") fails BadHeader { line: 1, fault: :two_readings }
+}
+
+test "an encoded word may have an odd bracket or quote, if that leaves no address in doubt" {
+  name = each(
+    "=?utf-8?Q?Sad_:(?=",
+    `=?utf-8?Q?12"_Vinyl?=`,
+    "=?utf-8?Q?A,_(B?= =?utf-8?Q?C?= =?utf-8?Q?D)?=",
+    `=?utf-8?Q?"A,?= =?utf-8?Q?B"?=`,
+  )
+
+  expect sent("To: {name} <ann@old>, \"C\" <c@x> (d)\n")
+    == "To: {name} <ann@new>, \"C\" <c@x> (d)\n"
+}
+
 test "a header in doubt is refused, whatever else in it never closes" {
   doubt = `=?a?Q?"?=, ann@old.example, =?a?Q?"?= <cy@x>`
   other = "=?a?Q?{each("(", "[", "\"")}?= <di@x>"

@@ -87,6 +87,11 @@ test "a bounce, local names, literals, routes and what looks like an encoded wor
   expect result.summary() == ["1", "2", "3", "4 moved", "5 moved"]
 }
 
+test "an envelope's item is one address, so its brackets may hold anything" {
+  item = each("mary@[a@b]", "<mary@[<]>")
+  expect envelope_for("", [item]).deliveries == [copy item.bytes]
+}
+
 test "moves don't chain" {
   result = envelope_for("root", ["x@a.example", "x@b.example", "X@c.example"])
   expect result.sender == "root" and not result.sender_move.has_moved

@@ -35,3 +35,7 @@ test "a comma in square brackets doesn't end an entry, even if they close in a l
 test "an unquoted comma splits a name" {
   expect merged_with("Ng, Bob") == "To: Bob <robert@new.example>\nCc: Ng\n"
 }
+
+test "a target that has a dot and no \"@\" is taken for a domain" {
+  expect sent("To: bob@old.example\n", "move bob@old.example robert.ng") == "To: bob@robert.ng\n"
+}
