@@ -34,7 +34,7 @@ test "a malformed domain is refused" {
   ) fails :bad_address
 }
 
-test "a domain in brackets can't have a control character either" {
+test "a domain in brackets can't have a control character" {
   expect address("ann", each("[1\u{1b}]", "[\u{0}]", "[\u{85}]")) fails :bad_address
 }
 

@@ -40,7 +40,7 @@ test outline {
   "<,@a . b (c),,@[1]:d@x>"      => "d@x"
 }
 
-test "a list whose addresses are in doubt is refused" {
+test "a list with a stray bracket, a malformed address or a nested group is refused" {
   expect outline("A <a@x, b@x") fails :unclosed_bracket
   expect outline(each("a@x>", "<a@x> <b@x>", "<a@x> b@x", "> <a@x")) fails :unexpected_character
   expect outline(

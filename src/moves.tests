@@ -97,7 +97,7 @@ test "a domain's move to a mailbox is reported ahead of a lost dot, and that ahe
     == BadRule { line: 2, fault: :target_has_no_dot }
 }
 
-test "a domain needs no dot otherwise" {
+test "a target needs no dot if its source has none, and a kept mailbox needs none" {
   rule = each(
     "move localhost new.example",
     "move old new",

@@ -136,12 +136,12 @@ test "a name with bare punctuation isn't lent, and the next duplicate's is" {
   expect sent("{top}, Bob Ng <bob@old.example>\n") == "To: Bob Ng <robert@new.example>\n"
 }
 
-test "such a name is still in the list of changes" {
+test "a name that can't be lent is still in the list of changes" {
   changes = rewritten("To: robert@new.example\nCc: Bob [HR] <bob@old.example>\n").visible.changes
   expect changes.map(change => (change.field, change.name)) == [(:cc, "Bob [HR]")]
 }
 
-test "an entry keeps such a name of its own, even one that decodes to nothing" {
+test "an entry keeps its own name with bare punctuation, even one that decodes to nothing" {
   name = each("Bob [HR]", "=?utf-8?Q?Ng,_Bob?=", "=?utf-8*,eve@x,?Q??=")
   to = "To: {name} <robert@new.example>\n"
   expect sent("{to}Cc: Bob Ng <bob@old.example>\n") == to
@@ -228,7 +228,11 @@ test "a plain reader finds the same people after a loan between any two names" {
   for bob in Name.all { _ = expect_loan_to_list_the_same(to, bob.text) }
 }
 
-test "and after a loan among any names" (before: Names, bob: Names, after: Names) {
+test "a plain reader finds the same people after a loan among any names" (
+  before: Names,
+  bob: Names,
+  after: Names,
+) {
   parts = [list_of(before), "robert@new.example", list_of(after)]
   to = parts.filter(part => not part.is_empty()).join(", ")
   _ = expect_loan_to_list_the_same(to, bob.first_items(2).map(name => name.text).join(" "))

@@ -18,7 +18,7 @@ test "a bracket that closes in a later name gets the message refused" {
   expect sent(message) fails BadHeader { line: 2, fault: :bracketed_address }
 }
 
-test "so do names that have the bytes of brackets in Shift_JIS, and none in UTF-8" {
+test "names with the bytes of brackets in Shift_JIS are refused, and are accepted in UTF-8" {
   shift_jis = mary_zed_and_bob("Cc", [0x83, 0x7d, 0x83, 0x8a, 0x81, '['], [0x96, ']', 0x8c, 0x8e])
   expect sent(shift_jis) fails BadHeader { line: 2, .. }
   expect sent(mary_zed_and_bob("Cc", "マリー", "望月"))

@@ -29,7 +29,7 @@ test "a header in doubt is refused, whatever else in it never closes" {
   expect sent("To: {to}\n") fails BadHeader { line: 1, fault: :two_readings }
 }
 
-test "so is one where merging would take away what never closes" {
+test "a header in doubt is refused, even if merging would take away what never closes" {
   cc = `=?utf-8?Q?12"?= <a@x>, zed@x, =?utf-8?Q?7"?= <c@x>, =?utf-8?Q?10"?= <bob@old.example>`
   expect sent("To: robert@new.example\nCc: {cc}\n") fails BadHeader { line: 2, .. }
 }
@@ -58,7 +58,9 @@ test "three names are refused just if a plain reader would lose one of their add
   for third in Name.all { expect_refused_just_if_in_doubt([first, second, third]) }
 }
 
-test "so are any names" (names: Names) { expect_refused_just_if_in_doubt(names) }
+test "any list of names is refused just if a plain reader would lose an address" (names: Names) {
+  expect_refused_just_if_in_doubt(names)
+}
 
 test "a header is refused if merging would put it in doubt" {
   cc = each(

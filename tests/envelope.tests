@@ -92,7 +92,7 @@ test "an envelope's item is one address, so its brackets may hold anything" {
   expect envelope_for("", [item]).deliveries == [copy item.bytes]
 }
 
-test "moves don't chain" {
+test "moves don't chain in an envelope" {
   result = envelope_for("root", ["x@a.example", "x@b.example", "X@c.example"])
   expect result.sender == "root" and not result.sender_move.has_moved
   expect result.sent_to() == ["x@b.example", "x@c.example"]

@@ -304,7 +304,7 @@ fn expect_as_modeled(lines: [Line], rules: [Rule] = usual_rules) {
 
 test "the headers and the changes match the model's" (lines: Lines) { expect_as_modeled(lines) }
 
-test "they match for any table, in either order" (drawn: Rules, lines: Lines) {
+test "messages match the model's for any table, in either order" (drawn: Rules, lines: Lines) {
   rules = acceptable(drawn)
   expect_as_modeled(lines, rules)
   expect_as_modeled(lines, rules.reversed())

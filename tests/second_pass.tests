@@ -18,7 +18,11 @@ test "whichever name is merged from between two others, a second pass changes no
   for last in Name.all { expect_rewrite_to_be_final([first], bob, [last]) }
 }
 
-test "nor does it among any names" (before: Names, bob: Name, after: Names) {
+test "a second pass changes nothing after a merge among any names" (
+  before: Names,
+  bob: Name,
+  after: Names,
+) {
   expect_rewrite_to_be_final(before, bob, after)
 }
 
