@@ -108,7 +108,20 @@ test "a header that can be copied but not folded again borrows nothing" {
   expect sent("{to}Cc: Bob <bob@old.example>\n") == to
 }
 
-test "borrowing never lets an encoded word put a recipient in doubt" {
+test "a name with bare punctuation isn't lent, and the next duplicate's is" {
+  name = each(
+    "Bob [HR]",
+    "=?utf-8?Q?Ng,_Bob?=",
+    "=?utf-8?Q?Sad_:(?=",
+    "=?utf-8?Q?Bob_(HR)?=",
+    "=?utf-8?Q?(B?= =?utf-8?Q?C)?=",
+  )
+  top = "To: robert@new.example\nCc: {name} <bob@old.example>"
+  expect sent("{top}\n") == "To: robert@new.example\n"
+  expect sent("{top}, Bob Ng <bob@old.example>\n") == "To: Bob Ng <robert@new.example>\n"
+}
+
+test "names that would open and close a quote or a bracket around someone aren't lent" {
   (opener, closer) =
     each((`=?a?Q?"?=`, `=?a?Q?"?=`), ("=?a?Q?(?=", "[Eve :)]"), ("=?a?Q?[?=", "[HR] Eve"))
 
@@ -121,19 +134,6 @@ test "borrowing never lets an encoded word put a recipient in doubt" {
   ] {
     expect sent(to + lenders) == to
   }
-}
-
-test "a name with bare punctuation isn't lent, and the next duplicate's is" {
-  name = each(
-    "Bob [HR]",
-    "=?utf-8?Q?Ng,_Bob?=",
-    "=?utf-8?Q?Sad_:(?=",
-    "=?utf-8?Q?Bob_(HR)?=",
-    "=?utf-8?Q?(B?= =?utf-8?Q?C)?=",
-  )
-  top = "To: robert@new.example\nCc: {name} <bob@old.example>"
-  expect sent("{top}\n") == "To: robert@new.example\n"
-  expect sent("{top}, Bob Ng <bob@old.example>\n") == "To: Bob Ng <robert@new.example>\n"
 }
 
 test "a name that can't be lent is still in the list of changes" {
@@ -159,6 +159,29 @@ test "punctuation is lent if it's quoted, commented or encoded" {
   )
   expect sent("To: robert@new.example\nCc: {name} <bob@old.example>\n")
     == "To: {name} <robert@new.example>\n"
+}
+
+test "borrowing never lets an encoded word put a recipient in doubt" {
+  (word, borrower, name) = each(
+    // The name would close what the word opens, and a second pass would refuse the header.
+    ("=?a?Q?[?=", "robert@new.example", "Bob (HR]) Ng"),
+    (`=?a?Q?"?=`, "robert@new.example", `Bob (7") Ng`),
+
+    // The name would close it and leave its own quote open, which a second pass would excuse.
+    ("=?a?Q?(?=", "robert@new.example", `"Bob :)"`),
+    ("=?a?Q?[?=", "robert@new.example", `"Bob [HR]"`),
+
+    // It's closed already, and the loan would move the closing quote, or take it away.
+    (`=?a?Q?"?=`, `robert@new.example, "C" <c@x>`, `"Ng, Bob"`),
+    (`=?a?Q?"?=`, `"" <robert@new.example>`, "Bob"),
+  )
+  cc = "Cc: {name} <bob@old.example>\n"
+
+  // Only the encoded word stands in the way of this loan.
+  expect sent("To: A <a@x>, {borrower}\n{cc}").contains("{name} <robert@new.example>")
+
+  to = "To: {word} <a@x>, {borrower}\n"
+  expect sent(to + cc) == to
 }
 
 test "a quoted name isn't borrowed where it would close an encoded word's quote" {
