@@ -4,27 +4,16 @@ import os
 import resource
 import tempfile
 import unittest
-from pathlib import Path
 
-from test_filter import run_filter
+from helpers import run_filter, run_with_envelope
 
 MESSAGE = b"To: bob@old.example\nBcc: eve@sales.old.example\n\nHi\n"
 ENVELOPE = b"<>\n<bob@old.example>\n<eve@sales.old.example>\n"
 
 
-def run_with_envelope(envelope, message=MESSAGE, table="examples/moves.txt", out=None, **options):
-    """Returns the result, and the folder's files afterward, which may be "out" and "blind"."""
-    with tempfile.NamedTemporaryFile() as given, tempfile.TemporaryDirectory() as folder:
-        given.write(envelope)
-        given.flush()
-        arguments = ["--envelope", given.name, out or f"{folder}/out", table, f"{folder}/blind"]
-        result = run_filter(message, *arguments, **options)
-        return result, {path.name: path.read_bytes() for path in Path(folder).iterdir()}
-
-
 class EnvelopeTest(unittest.TestCase):
     def assert_rewritten(self, envelope, lines):
-        result, files = run_with_envelope(envelope)
+        result, files = run_with_envelope(envelope, MESSAGE)
         self.assertEqual(result.returncode, 0)
         self.assertEqual(files["out"].decode(), "".join(f"{line}\n" for line in lines))
 
@@ -65,7 +54,7 @@ class EnvelopeTest(unittest.TestCase):
             expected = (0, plain.stdout, plain.stderr, blind.read())
 
         for envelope in [ENVELOPE, b"root", b"bob@old.example\nrobert@new.example\nbob@old.example"]:
-            result, files = run_with_envelope(envelope)
+            result, files = run_with_envelope(envelope, MESSAGE)
             self.assertEqual((result.returncode, result.stdout, result.stderr, files["blind"]), expected)
             self.assertNotIn(b"eve", (result.stdout + result.stderr).lower())
 
@@ -87,7 +76,7 @@ class EnvelopeTest(unittest.TestCase):
 
     def test_an_empty_in_or_an_out_that_cannot_be_written_is_trouble(self):
         for envelope, out in [(b"", None), (ENVELOPE, "/dev/full"), (ENVELOPE, "examples")]:
-            result, files = run_with_envelope(envelope, out=out)
+            result, files = run_with_envelope(envelope, MESSAGE, out=out)
             self.assertEqual((result.returncode, result.stdout, files), (2, b"", {}))
 
     def test_it_needs_an_in_that_can_be_read_and_all_its_arguments(self):
@@ -100,10 +89,11 @@ class EnvelopeTest(unittest.TestCase):
             self.assertEqual((result.returncode, result.stdout, result.stderr[:6]), (2, b"", b"usage:"))
 
     def test_a_message_is_written_only_if_every_byte_of_out_was(self):
-        size = len(run_with_envelope(ENVELOPE)[1]["out"])
+        size = len(run_with_envelope(ENVELOPE, MESSAGE)[1]["out"])
         for room in range(size + 1):
             result, _ = run_with_envelope(
                 ENVELOPE,
+                MESSAGE,
                 preexec_fn=lambda: resource.setrlimit(resource.RLIMIT_FSIZE, (room, room)),
                 restore_signals=False,
             )

@@ -2,15 +2,11 @@
 
 import os
 import resource
-import subprocess
 import tempfile
 import unittest
 from pathlib import Path
 
-
-def run_filter(message, *arguments, **options):
-    options = {"stdout": subprocess.PIPE, "stderr": subprocess.PIPE, **options}
-    return subprocess.run(["dist/filter", *arguments], input=message, timeout=60, **options)
+from helpers import run_filter
 
 
 class FilterTest(unittest.TestCase):
