@@ -199,7 +199,7 @@ fn change_to(field: Field, entry: Entry) -> Change? {
 
   Change {
     field,
-    name: for_log(mailbox.display_name()),
+    name: for_log(mailbox.name.decoded()),
     old_address: for_log(mailbox.address.spelled()),
     new_address: for_log(mailbox.new_address.spelled()),
     merged_into: mailbox.merged_into,

@@ -1,5 +1,5 @@
 // Lets an entry that stays, and has no name, borrow one from the duplicates that are merged into
-// it.
+// it. names.stet says which names count as none, and which may be lent.
 
 part proofs/borrowing
 
@@ -59,14 +59,10 @@ fn offers_by(entries: [Entry]) -> List<Offer> {
 
 fn offer(entry: Entry) -> Offer? {
   :mailbox(mailbox) = entry else return none
-  if mailbox.merged_into is none or not mailbox.has_name() { return none }
+  if mailbox.merged_into is none { return none }
 
-  // Such a name is usually the old address.
-  if mailbox.display_name().has('@') { return none }
-  if mailbox.has_bare_punctuation() { return none }
-
-  name = mailbox.spelled_name()
-  if can_fold(name) { Offer { mailbox: mailbox.new_address.key(), name } } else { none }
+  name = try mailbox.name.as_loan()
+  Offer { mailbox: mailbox.new_address.key(), name }
 }
 
 fn first_names(offers: [Offer]) -> Names {
@@ -88,7 +84,9 @@ fn borrow(edit entries: List<Entry>, names: Names) {
   if names.is_empty() { return }
 
   for edit entry in entries {
-    if edit entry is :mailbox(mailbox) and mailbox.merged_into is none and not mailbox.has_name() {
+    if edit entry is :mailbox(mailbox)
+        and mailbox.merged_into is none
+        and mailbox.name.counts_as_none() {
       mailbox.borrowed_name = names.get(mailbox.new_address.key())
     }
   }
@@ -176,8 +174,8 @@ spec fn with_names(entries: [Entry], names: Names) -> [Entry] {
 spec fn with_name(entry: Entry, names: Names) -> Entry {
   if entry is :mailbox(mailbox)
       and mailbox.merged_into is none
-      and mailbox.has_name() returns _
-      and not mailbox.has_name() {
+      and mailbox.name.counts_as_none() returns _
+      and mailbox.name.counts_as_none() {
     entry.named(names.get(mailbox.new_address.key()))
   } else {
     entry

@@ -2,11 +2,13 @@
 // written back as they came.
 
 import ./address { Address }
-import ./encoded_words { decode_words }
 import ./faults { HeaderFault }
 import ./folding { spaced }
 import ./headers { Field }
-import ./tokens { Kind, Token, find_kind, is_one_line, is_whole, spell, spelling }
+import ./names { Name }
+import ./tokens {
+  Kind, Token, find_kind, is_one_line, is_whole, spell, spelling, word_range, words,
+}
 
 // Groups can't nest, so a list is flat, with an entry for each end of a group.
 pub type Entry =
@@ -22,7 +24,7 @@ pub type Mailbox {
   pub new_address: Address,
   pub merged_into: Field? = none,  // If it's a duplicate, this is the header that still lists it.
   pub borrowed_name: List<u8>? = none,  // This is written in place of its own, which is blank.
-  name: [Token],
+  pub readonly name: Name,
   before: [Token],
   local: [Token],
   domain: [Token],
@@ -105,7 +107,7 @@ fn parse_member(tokens: [Token]) -> Entry fails HeaderFault {
   :mailbox(Mailbox {
     address,
     new_address: address,
-    name: tokens[..find_kind(tokens, :open_angle) else 0],
+    name: Name { tokens: tokens[..find_kind(tokens, :open_angle) else 0] },
     before: tokens[..start],
     local,
     domain,
@@ -144,30 +146,6 @@ fn route_size(tokens: [Token]) -> Size {
 // A route names only domains, so no recipient can be passed over in one.
 fn is_hop(kinds: [Kind]) -> Bool {
   kinds.is_empty() or (kinds[0] is :at_sign and kinds[1..].all(kind => kind is :atom | :literal))
-}
-
-// Returns the name as a person would read it. Encoded words are decoded even inside quotes, where
-// some mailers put them.
-pub fn Mailbox.display_name(self) -> Text {
-  runs = @name.split_where(token => token.is_filler()).filter(run => not run.is_empty())
-  decode_words(runs.map(run => run.flat_map(token => token.content())).join(" "))
-}
-
-// A name that reads as empty or all spaces, such as "", counts as none.
-pub fn Mailbox.has_name(self) -> Bool {
-  not @name.is_empty() and (@has_bare_punctuation() or not @display_name().is_blank())
-}
-
-// Whether the name has punctuation that isn't quoted or commented, even in an encoded word. Other
-// mail readers may take it for an address, or for the end of one.
-pub fn Mailbox.has_bare_punctuation(self) -> Bool {
-  @name.any(token => not token.is_filler() and token.kind is not :atom | :quoted)
-}
-
-// Writes the name from its first word to its last, with any comments between them.
-pub fn Mailbox.spelled_name(self) -> List<u8> {
-  (start, end) = word_range(@name)
-  spell(@name[start..end])
 }
 
 pub fn Mailbox.has_moved(self) -> Bool { @new_address != @address }
@@ -332,16 +310,6 @@ fn in_brackets(tokens: [Token]) -> List<Token> {
   [open_angle] + tokens + [close_angle]
 }
 
-// From the first word to the last, which leaves out the comments and spaces around them.
-fn word_range(tokens: [Token]) -> (Size, Size) {
-  claim result.0 <= result.1 <= tokens.size
-  claim words(tokens[..result.0]).is_empty() and words(tokens[result.1..]).is_empty()
-
-  start = tokens.find_where(token => not token.is_filler()) else return (0, 0)
-  last = tokens.find_last_where(token => not token.is_filler()) else start
-  (start, last + 1)
-}
-
 // The tokens that an entry was read from.
 pub spec fn Entry.tokens(self) -> [Token] {
   match self {
@@ -387,10 +355,6 @@ spec fn fillers(tokens: [Token]) -> [Token] {
 }
 
 spec fn comments_in(tokens: [Token]) -> [Token] { tokens.filter(token => token.kind is :comment) }
-
-spec fn words(tokens: [Token]) -> [Token] {
-  tokens.filter(token => token.kind is not :space | :comment)
-}
 
 // A mailbox's words from its "<" on, as if it had brackets.
 spec fn bracketed_words(tokens: [Token]) -> [Token] {

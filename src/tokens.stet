@@ -150,6 +150,16 @@ pub fn find_kind(tokens: [Token], kind: Kind) -> Size? {
   tokens.find_where(token => token.kind == kind)
 }
 
+// From the first word to the last, which leaves out the comments and spaces around them.
+pub fn word_range(tokens: [Token]) -> (Size, Size) {
+  claim result.0 <= result.1 <= tokens.size
+  claim words(tokens[..result.0]).is_empty() and words(tokens[result.1..]).is_empty()
+
+  start = tokens.find_where(token => not token.is_filler()) else return (0, 0)
+  last = tokens.find_last_where(token => not token.is_filler()) else start
+  (start, last + 1)
+}
+
 // Returns what the token says: a quoted string loses its quotes, escapes and line breaks.
 pub fn Token.content(self) -> List<u8> {
   if @kind is not :quoted { return @text }
@@ -209,6 +219,10 @@ pub spec fn is_one_line(text: [u8]) -> Bool {
 }
 
 pub spec fn text_of(tokens: [Token]) -> [u8] { tokens.flat_map(token => token.text) }
+
+pub spec fn words(tokens: [Token]) -> [Token] {
+  tokens.filter(token => token.kind is not :space | :comment)
+}
 
 // Whether this text is all of one token of that kind. An atom has no quote or parenthesis, so no
 // quoted string or comment starts inside one. Where an encoded word ends is only tested.

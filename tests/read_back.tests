@@ -35,7 +35,7 @@ data Reading { entries: List<Text>, quotes_and_comments: List<Text> }
 fn reading(message: [u8]) -> Reading {
   tokens = trusted_tokens(split_headers(message).0[0].value)
   entries: List<Text> = parse_entries(tokens).map(entry => match entry {
-    :mailbox(mailbox) => "{mailbox.address.spelled()} {mailbox.display_name()}"
+    :mailbox(mailbox) => "{mailbox.address.spelled()} {mailbox.name.decoded()}"
     :no_domain(_) => "no domain"
     :comments(_) => "comments"
     :group_start(_) => "group"

@@ -20,8 +20,8 @@ spec fn is_lender(drafts: [Draft], lender: Position, borrower: Position, name: [
     and lender.field.is_blind == borrower.field.is_blind
     and mailbox_at(drafts, lender) is some(mailbox)
     and mailbox.merged_into is not none
-    and mailbox.spelled_name() returns _
-    and mailbox.spelled_name() == name
+    and mailbox.name.spelled() returns _
+    and mailbox.name.spelled() == name
 }
 
 // **A borrowed name was written for that same mailbox,** and never replaces a name.
@@ -35,7 +35,7 @@ pub proof fn a_name_comes_from_a_duplicate(
   require mailbox_at(named, borrower) is some(mailbox) and mailbox.borrowed_name == name
 
   claim any lender: Position { is_lender(drafts, lender, borrower, name) }
-  claim mailbox_at(drafts, borrower) is some(given) and not given.has_name()
+  claim mailbox_at(drafts, borrower) is some(given) and given.name.counts_as_none()
 
   spec draft = drafts[borrower.header]
   prove is_named(drafts, draft, named[borrower.header])
