@@ -10,13 +10,14 @@ import ./src/doubt { is_in_doubt_after_merging }
 import ./src/drafts {
   Draft, are_drafts_of, are_marked, mark_duplicates, moved_drafts, tokenize_headers,
 }
-import ./src/entries { Entry, is_emptied, list_text, spell_entries }
+import ./src/entries { Entry }
 import ./src/envelope {
   Move, Moved, Outcome, is_sent_as, serve_in_order, move_recipient, move_sender, plan_deliveries,
 }
 import ./src/faults { HeaderFault }
 import ./src/folding { continues, fold, is_well_folded, joined }
 import ./src/headers { BadHeader, Field, Header, is_one_header, split_headers }
+import ./src/list_writing { is_emptied, list_text, spell_entries }
 import ./src/log_text { for_log, is_safe_to_log }
 import ./src/moves { Table }
 import ./src/smtp_address { AddressFault, SmtpAddress }

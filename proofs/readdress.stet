@@ -8,8 +8,8 @@ import /src/drafts {
   Position, are_alike, are_moved, are_visible_drafts, blind_headers_mark_nothing, can_stand_for,
   entries_of, someone_stays, stands_for,
 }
-import /src/entries { is_in_list }
 import /src/headers { are_whole, texts, there_is_one_way_to_split }
+import /src/list_writing { entry_text, is_in_list }
 
 // Whether the result has this entry of this header, at the address that the table gives. Either the
 // header was copied, or the entry is in the header that was written for it, maybe with a borrowed
@@ -31,7 +31,7 @@ spec fn lists(text: [u8], header: Header, entry: Entry) -> Bool {
   (is_untouched(entry) and header.text.is_prefix_of(text))
     or (is_one_header(text)
       and (header.name + ":").is_prefix_of(unfolded(text))
-      and unfolded(text).contains(" " + entry.text()))
+      and unfolded(text).contains(" " + entry_text(entry)))
 }
 
 // Whether someone at `keeper` goes to the same mailbox as `address` does, and is in the result.

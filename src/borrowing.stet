@@ -6,9 +6,10 @@ part proofs/borrowing
 import ./address { MailboxKey }
 import ./doubt { is_loan_harmless }
 import ./drafts { Draft }
-import ./entries { Entry, spell_entries }
+import ./entries { Entry }
 import ./folding { can_fold }
 import ./headers { Field }
+import ./list_writing { spell_entries }
 
 // The name that a duplicate would lend to whichever entry stays for its mailbox.
 data Offer { mailbox: MailboxKey, name: List<u8> }

@@ -3,12 +3,9 @@
 
 import ./address { Address }
 import ./faults { HeaderFault }
-import ./folding { spaced }
 import ./headers { Field }
 import ./names { Name }
-import ./tokens {
-  Kind, Token, find_kind, is_one_line, is_whole, spell, spelling, word_range, words,
-}
+import ./tokens { Kind, Token, at_sign, find_kind, is_whole }
 
 // Groups can't nest, so a list is flat, with an entry for each end of a group.
 pub type Entry =
@@ -25,10 +22,10 @@ pub type Mailbox {
   pub merged_into: Field? = none,  // If it's a duplicate, this is the header that still lists it.
   pub borrowed_name: List<u8>? = none,  // This is written in place of its own, which is blank.
   pub readonly name: Name,
-  before: [Token],
-  local: [Token],
-  domain: [Token],
-  after: [Token],
+  pub readonly before: [Token],
+  pub readonly local: [Token],
+  pub readonly domain: [Token],
+  pub readonly after: [Token],
 }
 
 // Outside a group, a ";" is read as a comma, which is what people who type one mean.
@@ -158,158 +155,6 @@ pub fn Entry.is_duplicate(self) -> Bool {
   self is :mailbox(mailbox) and mailbox.merged_into is not none
 }
 
-// Whether merging has left nothing but comments.
-pub fn is_emptied(entries: [Entry]) -> Bool {
-  // Such a header is dropped, so it mustn't have anyone left, even with no domain, or any group.
-  claim if result {
-    any entry in entries { entry.is_merged() }
-  }
-
-  claim if result {
-    every entry in entries { entry.is_merged() or entry is :comments(_) }
-  }
-
-  entries.any(entry => entry.is_duplicate())
-    and entries.all(entry => entry.is_duplicate() or entry is :comments(_))
-}
-
-// Writes a list as items for folding, each with the punctuation that follows it. Duplicates are
-// left out.
-pub fn spell_entries(entries: [Entry]) -> List<List<u8>> {
-  claim spaced(result) == list_text(entries)
-
-  var list = Items {}
-  for at, entry in entries {
-    invariant spaced(list.items) == list_text(entries[..at])
-    invariant list.needs_comma == needs_comma(entries[..at])
-
-    match entry {
-      :mailbox(mailbox) => if not entry.is_duplicate() { list.add(mailbox.spelled()) }
-      :no_domain(tokens) | :comments(tokens) => list.add(spell(tokens))
-      :group_start(name) => {
-        // This keeps any gap before the colon, which RFC 2047 needs after an encoded word.
-        list.add(spell(name + [group_colon]))
-        list.needs_comma = false
-      }
-      :group_end(comments) => {
-        list.attach(";")
-        if find_kind(comments, :comment) is not none { list.items.push(spell(comments)) }
-        list.needs_comma = true
-      }
-    }
-  }
-
-  list.items
-}
-
-type Items { items: List<List<u8>> = [], needs_comma: Bool = false }
-
-fn Items.add(edit self, take item: List<u8>) {
-  claim spaced(@items)
-    == spaced(old @items) + (if old @needs_comma { ", " } else { " " }) + old item
-  claim @needs_comma
-
-  if @needs_comma { @attach(",") }
-  @items.push(item)
-  @needs_comma = true
-}
-
-fn Items.attach(edit self, punctuation: [u8]) {
-  claim spaced(@items) == spaced(old @items) + punctuation and @needs_comma == old @needs_comma
-
-  edit last = @items.last() else panic("punctuation follows an item")
-  last.extend(punctuation)
-}
-
-// Writes the mailbox with its new address, and any name that it has borrowed.
-fn Mailbox.spelled(self) -> List<u8> {
-  spec moved = @new_tokens(@new_address.spelled_local())
-
-  claim result == spelling(if @borrowed_name is some(name) { renamed(moved, name) } else { moved })
-
-  new_local = @new_address.spelled_local()
-  tokens = @new_tokens(new_local)
-  if @borrowed_name is some(name) { spell(renamed(tokens, name)) } else { spell(tokens) }
-}
-
-// A half of the address that hasn't changed keeps its spelling.
-fn Mailbox.new_tokens(self, new_local: Str) -> List<Token> {
-  spec is_same_local = @new_address.local == @address.local
-  spec is_same_domain = @new_address.domain == @address.domain
-  spec local_words = if is_same_local { words(@local) } else { [atom(new_local)] }
-  spec domain_words = if is_same_domain { words(@domain) } else { [atom(@new_address.domain)] }
-
-  // **Only the address changes.** The name is in `before`, and every comment is a filler.
-  claim @before.is_prefix_of(result) and fillers(result) == fillers(@tokens())
-  claim words(result) == words(@before) + local_words + [at_sign] + domain_words + words(@after)
-
-  new_domain = @new_address.domain
-  local = if @new_address.local == @address.local {
-    copy @local
-  } else {
-    reworded(@local, new_local)
-  }
-
-  domain = if new_domain == @address.domain { copy @domain } else { reworded(@domain, new_domain) }
-  prove words(local) == local_words and words(domain) == domain_words
-  prove words(@before + local + [at_sign]) == words(@before) + local_words + [at_sign]
-  @before + local + [at_sign] + domain + @after
-}
-
-const at_sign = Token { kind: :at_sign, text: "@" }
-const group_colon = Token { kind: :colon, text: ":" }
-const open_angle = Token { kind: :open_angle, text: "<" }
-const close_angle = Token { kind: :close_angle, text: ">" }
-const space = Token { kind: :space, text: " " }
-
-// Puts `text` in place of all the words, and keeps any comments that are among them.
-fn reworded(tokens: [Token], text: [u8]) -> List<Token> {
-  claim fillers(result) == fillers(tokens) and words(result) == [atom(text)]
-
-  start = tokens.find_where(token => not token.is_filler()) else panic("an address has words")
-  var replaced = copy tokens[..start]
-  replaced.push(Token { kind: :atom, text })
-  replaced + tokens[start..].filter(token => token.is_filler())
-}
-
-// Puts `name` just before a mailbox's "<", in place of any words that are there. It has a space on
-// both sides, which RFC 2047 needs around an encoded word.
-fn renamed(tokens: [Token], name: [u8]) -> List<Token> {
-  // **A borrowed name changes no address,** and no route or comment.
-  claim words(result) == [atom(name)] + bracketed_words(tokens)
-  claim comments_in(result) == comments_in(tokens)
-
-  (before, rest) = split_at_bracket(tokens)
-  before + [space, Token { kind: :atom, text: name }, space] + rest
-}
-
-// Returns the comments and spaces before a mailbox's "<", and all that's from there on. An address
-// with no brackets gains them.
-fn split_at_bracket(tokens: [Token]) -> (List<Token>, List<Token>) {
-  claim words(result.0).is_empty() and words(result.1) == bracketed_words(tokens)
-  claim comments_in(result.0) + comments_in(result.1) == comments_in(tokens)
-
-  if find_kind(tokens, :open_angle) is some(open) {
-    prove comments_in(tokens) == comments_in(tokens[..open]) + comments_in(tokens[open..])
-    prove comments_in(fillers(tokens[..open])) == comments_in(tokens[..open])
-    return (tokens[..open].filter(token => token.is_filler()), copy tokens[open..])
-  }
-
-  (start, end) = word_range(tokens)
-  prove tokens == tokens[..start] + tokens[start..end] + tokens[end..]
-  prove words(tokens) == words(tokens[start..end])
-  prove comments_in(tokens)
-    == comments_in(tokens[..start]) + comments_in(tokens[start..end]) + comments_in(tokens[end..])
-  (copy tokens[..start], in_brackets(tokens[start..end]) + tokens[end..])
-}
-
-fn in_brackets(tokens: [Token]) -> List<Token> {
-  claim words(result) == [open_angle] + words(tokens) + [close_angle]
-  claim comments_in(result) == comments_in(tokens)
-
-  [open_angle] + tokens + [close_angle]
-}
-
 // The tokens that an entry was read from.
 pub spec fn Entry.tokens(self) -> [Token] {
   match self {
@@ -318,7 +163,7 @@ pub spec fn Entry.tokens(self) -> [Token] {
   }
 }
 
-spec fn Mailbox.tokens(self) -> [Token] { @before + @local + [at_sign] + @domain + @after }
+pub spec fn Mailbox.tokens(self) -> [Token] { @before + @local + [at_sign] + @domain + @after }
 
 spec fn tokens_of(entries: [Entry]) -> [Token] { entries.flat_map(entry => entry.tokens()) }
 
@@ -350,67 +195,8 @@ spec fn has_angle(tokens: [Token]) -> Bool {
   any token in tokens { token.kind is :open_angle }
 }
 
-spec fn fillers(tokens: [Token]) -> [Token] {
-  tokens.filter(token => token.kind is :space | :comment)
-}
-
-spec fn comments_in(tokens: [Token]) -> [Token] { tokens.filter(token => token.kind is :comment) }
-
-// A mailbox's words from its "<" on, as if it had brackets.
-spec fn bracketed_words(tokens: [Token]) -> [Token] {
-  open = tokens.find_where(token => token.kind is :open_angle)
-    else return [open_angle] + words(tokens) + [close_angle]
-  words(tokens[open..])
-}
-
-spec fn atom(text: [u8]) -> Token { Token { kind: :atom, text } }
-
 pub spec fn Entry.is_merged(self) -> Bool {
   self is :mailbox(mailbox) and mailbox.merged_into is not none
-}
-
-// How an entry is written, apart from the punctuation around it.
-pub spec fn Entry.text(self) -> [u8] {
-  claim is_one_line(result)
-
-  match self {
-    :mailbox(mailbox) => if mailbox.spelled() returns _ { mailbox.spelled() } else { [] }
-    else => spelling(@tokens())
-  }
-}
-
-// An address list on one line: each entry that wasn't merged, and punctuation.
-pub spec fn list_text(entries: [Entry]) -> [u8] {
-  claim is_one_line(result)
-
-  last = entries.last() else return []
-  earlier = entries[..entries.size - 1]
-  if last.is_merged() { return list_text(earlier) }
-
-  gap: [u8] = if needs_comma(earlier) { ", " } else { " " }
-  list_text(earlier) + match last {
-    :group_start(name) => gap + spelling(name + [group_colon])
-    :group_end(tokens) if tokens.any(token => token.kind is :comment) => "; " + last.text()
-    :group_end(_) => ";"
-    else => gap + last.text()
-  }
-}
-
-spec fn needs_comma(earlier: [Entry]) -> Bool {
-  last = earlier.last() else return false
-  if last.is_merged() {
-    needs_comma(earlier[..earlier.size - 1])
-  } else {
-    last is not :group_start(_)
-  }
-}
-
-// Everyone who wasn't merged is in the list, with or without a domain.
-pub proof fn is_in_list(entries: [Entry], at: Size) {
-  require at < entries.size and entries[at] is :mailbox(_) | :no_domain(_)
-  require not entries[at].is_merged()
-
-  claim list_text(entries).contains(" " + entries[at].text())
 }
 
 // The same entry, with another outcome if it's a mailbox.

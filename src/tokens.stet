@@ -23,6 +23,8 @@ pub type Kind =
 
 pub data Token { kind: Kind, text: [u8] }
 
+pub const at_sign = Token { kind: :at_sign, text: "@" }
+
 const white_space = ascii_set(" \t\r\n")
 const atom_punctuation = ascii_set(".!#$%&'*+-/=?^_`\{|}~")
 
