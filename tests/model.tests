@@ -3,7 +3,8 @@
 
 import ../readdress { rewrite, rewrite_envelope }
 import ../src/headers { Field }
-import ../src/moves { BadRule, RuleFault, Table }
+import ../src/moves { BadRule, Table }
+import ../src/rules { RuleFault }
 
 // There are few people, so that they often meet.
 table Person        | address: Str {
