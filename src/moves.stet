@@ -1,7 +1,7 @@
 // The table of moves and exceptions, and where it sends each address.
 
 import ./address { Address, MailboxKey }
-import ./rules { Rule, RuleFault, Source, parse_line }
+import ./rules { Rule, RuleFault, Source, is_qualified, parse_line }
 
 // A table of moves and exceptions. It never changes, so any number of threads may use it at once.
 pub type Table { mailboxes: Map<MailboxKey, Rule> = Map(), domains: Map<Text, Rule> = Map() }
@@ -9,8 +9,8 @@ pub type Table { mailboxes: Map<MailboxKey, Rule> = Map(), domains: Map<Text, Ru
   claim every _, rule in @domains { rule is not :to_mailbox(_) }
 
   // No rule leads from a domain that has a dot to one that has none.
-  claim every domain, rule in @domains { not rule.loses_dot(domain) }
-  claim every key, rule in @mailboxes { not rule.loses_dot(key.domain) }
+  claim every domain, rule in @domains { rule.keeps_dot(domain) }
+  claim every key, rule in @mailboxes { rule.keeps_dot(key.domain) }
 
 // A line of the table that was refused. Lines count from 1.
 pub data BadRule { line: Int, fault: RuleFault }
@@ -42,7 +42,7 @@ export fn Table.parse(text: [u8]) -> Table fails BadRule {
 
 fn Table.add(edit self, source: Source, rule: Rule) fails RuleFault {
   proved require source is :mailbox(_) or rule is not :to_mailbox(_)
-  proved require not rule.loses_dot(source.domain_name())
+  proved require rule.keeps_dot(source.domain_name())
   claim succeeds == ((old self).rule_for(source) is none or (old self).rule_for(source) == rule)
   claim if succeeds { @rule_for(source) == rule }
   claim every other: Source {
@@ -106,11 +106,6 @@ spec fn Table.rule_for(self, source: Source) -> Rule? {
     :mailbox(key) => @mailboxes.get(key)
     :domain(key) => @domains.get(key)
   }
-}
-
-// Whether the domain has a dot with something after it.
-spec fn is_qualified(domain: [u8]) -> Bool {
-  any at in 0..domain.size - 1 { domain[at] == '.' }
 }
 
 // The rule that a line gives for a source, if it gives one.

@@ -1,15 +1,12 @@
 // Reads one line of the table, as a rule and the source that it's for.
 
-import ./address { Address, MailboxKey, domain_key, parse_domain }
+import ./address { Address, MailboxKey, domain_key, join_dotted, parse_domain }
 import ./doubt { trusted_tokens }
 import ./faults { HeaderFault }
 import ./stray_chars { has_stray_char }
 import ./tokens { Token, find_kind }
 
 pub type Rule = keep | to_domain(Text) | to_mailbox(Address)
-
-// What one word of a rule names.
-type Place = domain(Text) | mailbox(Address)
 
 // What a rule is looked up by.
 pub type Source = domain(Text) | mailbox(MailboxKey)
@@ -27,6 +24,9 @@ pub table RuleFault | message: Str {
 pub fn parse_line(line: [u8]) -> (Source, Rule)? fails RuleFault {
   claim (succeeds and result is none)
     == (line.trim() is [] | ['#', ..] and not line.trim().has('\r'))
+  claim if succeeds and result is some((source, rule)) {
+    (source is :mailbox(_) or rule is not :to_mailbox(_)) and rule.keeps_dot(source.domain_name())
+  }
 
   words = line.trim()
 
@@ -34,18 +34,78 @@ pub fn parse_line(line: [u8]) -> (Source, Rule)? fails RuleFault {
   if words.has('\r') { fail :not_a_rule }
   if words.is_empty() or words.starts_with("#") { return none }
 
-  (place, rule) = parse_rule(words) catch HeaderFault(_) { fail RuleFault.bad_name }
-  source: Source = match place {
-    :mailbox(address) => :mailbox(address.key())
-    // That would merge everyone in the domain into one recipient.
-    :domain(_) if rule is :to_mailbox(_) => fail :domain_to_mailbox
-    // That's more likely a person whose domain was left off, and who would then move.
-    :domain(domain) if rule is :keep and not has_dot(domain) => fail :kept_has_no_dot
-    :domain(domain) => :domain(domain_key(domain))
+  (source, rule) = parse_rule(words) catch HeaderFault(_) { fail RuleFault.bad_name }
+  if find_slip(source, rule) is some(fault) { fail fault }
+  (source, rule)
+}
+
+fn parse_rule(line: [u8]) -> (Source, Rule) {
+  tokens = trusted_tokens(line)
+  match tokens.split_where(token => token.kind is :space) {
+    [[verb], source] if verb.text == "keep" => (parse_source(source), :keep)
+    [[verb], source, target] if verb.text == "move" => (parse_source(source), parse_target(target))
+    else => fail RuleFault.not_a_rule
+  }
+}
+
+fn parse_source(word: [Token]) -> Source fails HeaderFault {
+  (local, domain) = parse_halves(word)
+  if local is some(name) {
+    :mailbox(Address { local: name, domain }.key())
+  } else {
+    :domain(domain_key(domain))
+  }
+}
+
+fn parse_target(word: [Token]) -> Rule fails HeaderFault {
+  (local, domain) = parse_halves(word)
+  if local is some(name) {
+    :to_mailbox(Address { local: name, domain })
+  } else {
+    :to_domain(domain)
+  }
+}
+
+// Returns the local part, if the word has an "@", and the domain.
+fn parse_halves(word: [Token]) -> (Text?, Text) fails HeaderFault {
+  // A local part that really has such a character can be quoted.
+  if word.any(token => token.kind is :atom and has_stray_char(token.text.utf8_lossy())) {
+    fail :bad_address
   }
 
-  if rule.loses_dot(source.domain_name()) { fail :target_has_no_dot }
-  (source, rule)
+  at = find_kind(word, :at_sign) else return (none, parse_host_name(word))
+  (join_dotted(word[..at]), parse_host_name(word[at + 1..]))
+}
+
+// The table is held to more than a header is, so that "*.old.example" is an error, and not a rule
+// that silently matches nobody.
+fn parse_host_name(tokens: [Token]) -> Text fails HeaderFault {
+  // A final dot is dropped here, so any dot that's left is between two labels.
+  claim if succeeds { not result.ends_with(".") }
+
+  domain = parse_domain(tokens)
+  for byte in domain.bytes {
+    if not (byte.is_letter() or byte.is_digit() or byte is '-' | '.' | '_' | 128..=255) {
+      fail :bad_address
+    }
+  }
+
+  domain.trim_end_chars(".")
+}
+
+// Says why a rule that's well formed can't be what its author meant.
+fn find_slip(source: Source, rule: Rule) -> RuleFault? {
+  has_dot = source.domain_name().has('.')
+  match (source, rule) {
+    // That would merge everyone in the domain into one recipient.
+    (:domain(_), :to_mailbox(_)) => :domain_to_mailbox
+    // That's more likely a person whose domain was left off, and who would then move.
+    (:domain(_), :keep) if not has_dot => :kept_has_no_dot
+    // That would send mail nowhere, as "move bob@old.example robert" would.
+    _ if has_dot and rule.target_domain() is some(target) and not target.has('.') =>
+      :target_has_no_dot
+    else => none
+  }
 }
 
 pub fn Source.domain_name(self) -> Str {
@@ -55,52 +115,12 @@ pub fn Source.domain_name(self) -> Str {
   }
 }
 
-// Such a move is a slip, as in "move bob@old.example robert", and would send mail nowhere. The
-// source's domain is a key, so it has no final dot.
-pub fn Rule.loses_dot(self, source_domain: Str) -> Bool {
-  source_domain.has('.') and match self {
-    :keep => false
-    :to_domain(domain) => not has_dot(domain)
-    :to_mailbox(target) => not has_dot(target.domain)
+fn Rule.target_domain(self) -> Str? {
+  match self {
+    :keep => none
+    :to_domain(domain) => domain
+    :to_mailbox(target) => target.domain
   }
-}
-
-fn has_dot(domain: Str) -> Bool { domain.trim_suffix(".").has('.') }
-
-fn parse_rule(line: [u8]) -> (Place, Rule) {
-  tokens = trusted_tokens(line)
-  match tokens.split_where(token => token.kind is :space) {
-    [[verb], source] if verb.text == "keep" => (parse_place(source), :keep)
-    [[verb], source, target] if verb.text == "move" => match parse_place(target) {
-      :domain(domain) => (parse_place(source), :to_domain(domain))
-      :mailbox(address) => (parse_place(source), :to_mailbox(address))
-    }
-    else => fail RuleFault.not_a_rule
-  }
-}
-
-fn parse_place(tokens: [Token]) -> Place fails HeaderFault {
-  // A local part that really has such a character can be quoted.
-  if tokens.any(token => token.kind is :atom and has_stray_char(token.text.utf8_lossy())) {
-    fail :bad_address
-  }
-
-  at = find_kind(tokens, :at_sign) else return :domain(host_name(parse_domain(tokens)))
-
-  address = Address.parse(tokens[..at], tokens[at + 1..])
-  :mailbox(Address { local: address.local, domain: host_name(address.domain) })
-}
-
-// The table is held to more than a header is, so that "*.old.example" is an error, and not a rule
-// that silently matches nobody.
-fn host_name(domain: Str) -> Text fails HeaderFault {
-  for byte in domain.bytes {
-    if not (byte.is_letter() or byte.is_digit() or byte is '-' | '.' | '_' | 128..=255) {
-      fail :bad_address
-    }
-  }
-
-  domain.trim_suffix(".")
 }
 
 pub fn Rule.apply(self, address: Address) -> Address {
@@ -112,4 +132,18 @@ pub fn Rule.apply(self, address: Address) -> Address {
     :to_domain(domain) => Address { local: address.local, domain }
     :to_mailbox(target) => target
   }
+}
+
+// Whether the rule, if its source's domain has a dot, leads to a domain that has one too.
+pub spec fn Rule.keeps_dot(self, source_domain: Str) -> Bool {
+  not source_domain.has('.') or match self {
+    :keep => true
+    :to_domain(domain) => is_qualified(domain)
+    :to_mailbox(target) => is_qualified(target.domain)
+  }
+}
+
+// Whether the domain has a dot with something after it.
+pub spec fn is_qualified(domain: [u8]) -> Bool {
+  any at in 0..domain.size - 1 { domain[at] == '.' }
 }
