@@ -1,4 +1,5 @@
 // Decides which entry stays when a move has left someone listed more than once.
+// src/proofs/drafts.stet and proofs/envelope.stet go on from its claims to the rules of merging.
 
 import ./address { MailboxKey }
 
@@ -90,56 +91,4 @@ spec fn is_keeper_for(listings: [Listing], at: Int, keeper: Int) -> Bool {
     } else {
       keeper == at
     }
-}
-
-// **Nobody is lost.** Each listing has one for the same mailbox that stays.
-pub proof fn nobody_is_lost(listings: [Listing], at: Size) {
-  require at < listings.size
-
-  spec keepers = choose_keepers(listings)
-
-  claim listings[keepers[at]].who == listings[at].who
-  claim keepers[keepers[at]] == keepers[at]
-}
-
-// **A move lists nobody twice.** Only a move in Bcc can leave two listings, and only visible ones.
-pub proof fn nobody_is_moved_into_a_duplicate(
-  listings: [Listing],
-  moved: Size,
-  one: Size,
-  other: Size,
-) {
-  require moved < listings.size and one < other < listings.size
-  require listings[moved].has_moved
-  require listings[one].who == listings[moved].who and listings[other].who == listings[moved].who
-
-  spec keepers = choose_keepers(listings)
-
-  claim if keepers[one] == one and keepers[other] == other {
-    listings[moved].role is :blind
-      and listings[one].role is not :blind
-      and listings[other].role is not :blind
-  }
-}
-
-// Someone who was addressed directly still is, and someone who was in sight isn't hidden.
-pub proof fn nobody_is_demoted(listings: [Listing], at: Size) {
-  require at < listings.size
-
-  spec kept = listings[choose_keepers(listings)[at]]
-
-  claim if listings[at].role is :direct { kept.role is :direct }
-  claim if listings[at].role is :copied { kept.role is not :blind }
-}
-
-// **A blind copy is never revealed.** Whoever the blind copies are for, and whether or not they
-// moved, the visible listings are merged the same way.
-pub proof fn blind_copies_make_no_difference(listings: [Listing], others: [Listing], at: Size) {
-  require at < listings.size and listings[at].role is not :blind
-  require others.size == listings.size
-  require every index, listing in listings {
-    if listing.role is :blind { others[index].role is :blind } else { others[index] == listing }
-  }
-
-  claim choose_keepers(listings)[at] == choose_keepers(others)[at]
 }

@@ -89,7 +89,8 @@ proof fn an_offer_has_a_place(drafts: [Draft], field: Field, made: Offer) {
   }
 }
 
-// The visible entries borrow just what they would with no blind headers.
+// The visible entries borrow just what they would with no blind headers. This is a step toward
+// `blind_copies_are_never_revealed`.
 pub proof fn blind_headers_lend_nothing(
   drafts: [Draft],
   named: [Draft],

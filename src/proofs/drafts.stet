@@ -1,7 +1,8 @@
 part of drafts
 
 // The rules of merging, for the entries of a message. They name the headers themselves, and not
-// `listing`, so that a slip there breaks them.
+// `listing`, so that a slip there breaks them. A bold heading marks a proof that carries one of
+// README.md's promises. Those about a whole call are in proofs/readdress.stet.
 
 // Whether the mailbox at `position` is still listed by the entry at `keeper`.
 pub spec fn stands_for(drafts: [Draft], keeper: Position, position: Position) -> Bool {
@@ -19,7 +20,7 @@ pub spec fn can_stand_for(keeper: Position, position: Position) -> Bool {
     or (keeper.field, position.field) is (:to, :to | :cc | :bcc) | (:cc, :cc | :bcc) | (:bcc, :bcc)
 }
 
-// **Merging loses nobody.**
+// Each mailbox has an entry that stays for it. This is a step toward `nobody_is_lost`.
 pub proof fn someone_stays(drafts: [Draft], marked: [Draft], position: Position) {
   require are_marked(drafts, marked) and mailbox_at(drafts, position) is not none
 
@@ -73,7 +74,7 @@ pub proof fn a_move_leaves_one_entry(
   prove not (is_keeper(drafts, one, one) and is_keeper(drafts, other, other))
 }
 
-// Duplicates that no move caused are left.
+// **Nothing is merged without a move.**
 pub proof fn only_a_move_merges(drafts: [Draft], marked: [Draft], position: Position) {
   require are_marked(drafts, marked) and mailbox_at(marked, position)?.merged_into is not none
 
@@ -104,7 +105,8 @@ pub spec fn are_alike(one: Draft, other: Draft) -> Bool {
     and Header { ..one.header, line: 0 } == Header { ..other.header, line: 0 }
 }
 
-// The visible entries are merged just as they would be with no blind headers.
+// The visible entries are merged just as they would be with no blind headers. This is a step toward
+// `blind_copies_are_never_revealed`.
 pub proof fn blind_headers_mark_nothing(
   drafts: [Draft],
   marked: [Draft],
