@@ -81,7 +81,6 @@ fn borrow(edit entries: List<Entry>, names: Names) {
   proved require has_borrowed_nothing(entries)
   claim is_borrowing(old entries, names, entries)
 
-  prove if names.is_empty() { with_names(entries, names) == entries }
   if names.is_empty() { return }
 
   for edit entry in entries {

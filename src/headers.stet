@@ -144,11 +144,9 @@ pub proof fn there_is_one_way_to_split(given: [Header], found: [Header], rest: [
 
   if given.size > 0 {
     starts_with_first(given)
-    starts_with_first(found)
     spec all = texts(given)
     spec one = given[0].text
     spec other = found[0].text
-    prove one == all[..one.size] and other == all[..other.size]
 
     // If anything follows the first header that was found, a new header starts there.
     prove if other.size < all.size {
