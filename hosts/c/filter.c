@@ -14,6 +14,11 @@
 
 enum { EXIT_REFUSED = 1, EXIT_TROUBLE = 2 };
 
+// The paths on the command line. One that wasn't given is NULL.
+typedef struct {
+  const char *envelope_in, *envelope_out, *table_path, *blind_path;
+} Options;
+
 static _Noreturn void die(const char *what) {
   perror(what);
   exit(EXIT_TROUBLE);
@@ -90,39 +95,17 @@ static void report_unreadable(size_t line, readdress_AddressFault fault) {
   fprintf(stderr, "envelope: line %zu: %.*s\n", line, TEXT(reason));
 }
 
-// Reads the envelope at `path`, and rewrites it. Returns an exit code, and sets `envelope` only if
-// that's EXIT_SUCCESS.
-static int load_envelope(const readdress_Table *table, const char *path,
-                         readdress_Envelope *envelope) {
-  readdress_Bytes text = read_all(fopen(path, "rb"), path);
-  if (!text.size) {
-    fprintf(stderr, "%s: the envelope is empty\n", path);
-    free((void *)text.data);
-    return EXIT_TROUBLE;
-  }
-
-  readdress_BytesSlice lines = split_lines(text, path);
-  readdress_BytesSlice recipients = {lines.data + 1, lines.size - 1};
-  readdress_EnvelopeOrAddressFault result =
-      readdress_rewrite_envelope(table, lines.data[0], recipients);
-  free((void *)lines.data);
-  free((void *)text.data);
-  if (result.kind == readdress_EnvelopeOrAddressFault_failed) {
-    report_unreadable(1, result.failed);
-    return EXIT_REFUSED;
-  }
-
-  int status = EXIT_SUCCESS;
-  for (size_t i = 0; i < result.ok.outcomes.size; i++) {
-    const readdress_Outcome *outcome = &result.ok.outcomes.data[i];
+// Logs each recipient that was refused, and returns how many there were.
+static size_t report_refused(const readdress_Envelope *envelope) {
+  size_t count = 0;
+  for (size_t i = 0; i < envelope->outcomes.size; i++) {
+    const readdress_Outcome *outcome = &envelope->outcomes.data[i];
     if (outcome->kind != readdress_Outcome_refused) continue;
     report_unreadable(i + 2, outcome->refused);
-    status = EXIT_REFUSED;
+    count++;
   }
 
-  if (status == EXIT_SUCCESS) *envelope = result.ok;
-  else readdress_drop_Envelope(&result.ok);
-  return status;
+  return count;
 }
 
 static void write_address(FILE *out, const char *verb, readdress_U8List address) {
@@ -156,9 +139,29 @@ static void save_envelope(const readdress_Envelope *envelope, const char *path) 
   finish_writing(out, path);
 }
 
-// `envelope` is used only if there's an `envelope_path` to save it at.
-static int filter(const readdress_Table *table, readdress_Bytes message, const char *blind_path,
-                  const readdress_Envelope *envelope, const char *envelope_path) {
+// Writes the blind file, if there's a path for it, and then the message and its log.
+static void write_message(const readdress_Rewritten *rewritten, readdress_Bytes message,
+                          const char *blind_path) {
+  if (blind_path) {
+    FILE *blind = fopen(blind_path, "wb");
+    if (!blind) die(blind_path);
+    write_part(&rewritten->blind, blind, blind);
+    finish_writing(blind, blind_path);
+  }
+
+  size_t size_read = (size_t)rewritten->size_read;
+  write_part(&rewritten->visible, stdout, stderr);
+  fwrite(message.data + size_read, 1, message.size - size_read, stdout);
+  finish_writing(stdout, "standard output");
+
+  // The log stays open, since `die` writes to it.
+  if (fflush(stderr) != 0 || ferror(stderr)) die("standard error");
+}
+
+// Rewrites the message and writes it out, after its envelope unless that's NULL. Nothing is written
+// if the message is refused.
+static int filter_message(const readdress_Table *table, readdress_Bytes message,
+                          const readdress_Envelope *envelope, const Options *options) {
   readdress_RewrittenOrBadHeader result = readdress_rewrite(table, message);
   if (result.kind == readdress_RewrittenOrBadHeader_failed) {
     report("message", readdress_BadHeader_message(&result.failed));
@@ -166,56 +169,74 @@ static int filter(const readdress_Table *table, readdress_Bytes message, const c
   }
 
   // This comes first, so that no message is written without its envelope.
-  if (envelope_path) save_envelope(envelope, envelope_path);
-
-  if (blind_path) {
-    FILE *blind = fopen(blind_path, "wb");
-    if (!blind) die(blind_path);
-    write_part(&result.ok.blind, blind, blind);
-    finish_writing(blind, blind_path);
-  }
-
-  size_t size_read = (size_t)result.ok.size_read;
-  write_part(&result.ok.visible, stdout, stderr);
-  fwrite(message.data + size_read, 1, message.size - size_read, stdout);
-  finish_writing(stdout, "standard output");
-
-  // The log stays open, since `die` writes to it.
-  if (fflush(stderr) != 0 || ferror(stderr)) die("standard error");
-
+  if (envelope) save_envelope(envelope, options->envelope_out);
+  write_message(&result.ok, message, options->blind_path);
   readdress_drop_Rewritten(&result.ok);
   return EXIT_SUCCESS;
 }
 
-int main(int argc, char **argv) {
-  const char *envelope_in = NULL, *envelope_out = NULL;
-  if (argc > 3 && strcmp(argv[1], "--envelope") == 0) {
-    envelope_in = argv[2];
-    envelope_out = argv[3];
-    argc -= 3;
-    argv += 3;
-  }
-
-  if ((argc != 2 && argc != 3) || strcmp(argv[1], "--envelope") == 0) {
-    fputs("usage: filter [--envelope IN OUT] TABLE [BLIND_FILE] < MESSAGE\n", stderr);
+// Rewrites the envelope in IN, and goes on to the message only if all its addresses are readable.
+static int filter_with_envelope(const readdress_Table *table, readdress_Bytes message,
+                                const Options *options) {
+  const char *path = options->envelope_in;
+  readdress_Bytes text = read_all(fopen(path, "rb"), path);
+  if (!text.size) {
+    fprintf(stderr, "%s: the envelope is empty\n", path);
+    free((void *)text.data);
     return EXIT_TROUBLE;
   }
 
-  readdress_Bytes rules = read_all(fopen(argv[1], "rb"), argv[1]);
+  readdress_BytesSlice lines = split_lines(text, path);
+  readdress_BytesSlice recipients = {lines.data + 1, lines.size - 1};
+  readdress_EnvelopeOrAddressFault result =
+      readdress_rewrite_envelope(table, lines.data[0], recipients);
+  free((void *)lines.data);
+  free((void *)text.data);
+  if (result.kind == readdress_EnvelopeOrAddressFault_failed) {
+    report_unreadable(1, result.failed);
+    return EXIT_REFUSED;
+  }
+
+  size_t refused = report_refused(&result.ok);
+  int status = refused ? EXIT_REFUSED : filter_message(table, message, &result.ok, options);
+  readdress_drop_Envelope(&result.ok);
+  return status;
+}
+
+static _Noreturn void exit_with_usage(void) {
+  fputs("usage: filter [--envelope IN OUT] TABLE [BLIND_FILE] < MESSAGE\n", stderr);
+  exit(EXIT_TROUBLE);
+}
+
+static Options parse_options(int argc, char **argv) {
+  Options options = {0};
+  int at = 1;
+  for (; at < argc && strcmp(argv[at], "--envelope") == 0; at += 3) {
+    if (options.envelope_in || argc - at < 3) exit_with_usage();  // It's repeated, or cut short.
+    options.envelope_in = argv[at + 1];
+    options.envelope_out = argv[at + 2];
+  }
+
+  if (argc - at != 1 && argc - at != 2) exit_with_usage();
+  options.table_path = argv[at];
+  if (argc - at == 2) options.blind_path = argv[at + 1];
+  return options;
+}
+
+int main(int argc, char **argv) {
+  Options options = parse_options(argc, argv);
+
+  readdress_Bytes rules = read_all(fopen(options.table_path, "rb"), options.table_path);
   readdress_TableOrBadRule table = readdress_Table_parse(rules);
   free((void *)rules.data);
   if (table.kind == readdress_TableOrBadRule_failed) {
-    report(argv[1], readdress_BadRule_message(&table.failed));
+    report(options.table_path, readdress_BadRule_message(&table.failed));
     return EXIT_TROUBLE;
   }
 
   readdress_Bytes message = read_all(stdin, "standard input");
-  readdress_Envelope envelope;
-  int status = envelope_in ? load_envelope(&table.ok, envelope_in, &envelope) : EXIT_SUCCESS;
-  if (status == EXIT_SUCCESS) {
-    status = filter(&table.ok, message, argc == 3 ? argv[2] : NULL, &envelope, envelope_out);
-    if (envelope_in) readdress_drop_Envelope(&envelope);
-  }
+  int status = options.envelope_in ? filter_with_envelope(&table.ok, message, &options)
+                                   : filter_message(&table.ok, message, NULL, &options);
 
   free((void *)message.data);
   readdress_drop_Table(&table.ok);

@@ -88,6 +88,12 @@ class EnvelopeTest(unittest.TestCase):
             result = run_filter(MESSAGE, "--envelope", *[os.devnull] * count)
             self.assertEqual((result.returncode, result.stdout, result.stderr[:6]), (2, b"", b"usage:"))
 
+    def test_the_option_cannot_be_given_twice(self):
+        option = ["--envelope", os.devnull, os.devnull]
+        for rest in [["--envelope"], ["--envelope", os.devnull], [*option, "examples/moves.txt"]]:
+            result = run_filter(MESSAGE, *option, *rest)
+            self.assertEqual((result.returncode, result.stdout, result.stderr[:6]), (2, b"", b"usage:"))
+
     def test_a_message_is_written_only_if_every_byte_of_out_was(self):
         size = len(run_with_envelope(ENVELOPE, MESSAGE)[1]["out"])
         for room in range(size + 1):
