@@ -1,4 +1,4 @@
-"""Builds and runs README.md's examples in C, as they're printed."""
+"""Builds and runs README.md's examples, as they're printed."""
 
 import re
 import subprocess
@@ -6,7 +6,12 @@ import tempfile
 import unittest
 from pathlib import Path
 
-EXAMPLES = re.findall(r"^```c\n(.*?)^```$", Path("README.md").read_text(), re.MULTILINE | re.DOTALL)
+
+def blocks(language):
+    return re.findall(rf"^```{language}\n(.*?)^```$", Path("README.md").read_text(), re.MULTILINE | re.DOTALL)
+
+
+EXAMPLES = blocks("c")
 CC = ["cc", "-O2", "-Wall", "-Wextra", "-Werror", "-iquote", "dist/c", "-x", "c", "-"]
 
 
@@ -40,6 +45,17 @@ int main(void) {
 
 
 class ReadmeTest(unittest.TestCase):
+    def test_the_commands_build_the_filter_and_print_what_is_shown(self):
+        [build] = blocks("sh")
+        subprocess.run(["sh", "-ec", build], capture_output=True, check=True)
+
+        steps = re.split(r"^\$ ", "".join(blocks("console")), flags=re.MULTILINE)[1:]
+        self.assertTrue(any(step.startswith("dist/filter") for step in steps))
+        for step in steps:
+            command, _, shown = step.partition("\n")
+            result = subprocess.run(command, shell=True, capture_output=True, timeout=60)
+            self.assertEqual((result.returncode, result.stdout.decode(), result.stderr), (0, shown, b""), command)
+
     def test_every_example_builds_and_every_whole_one_runs_without_a_leak(self):
         for example in EXAMPLES:
             if "int main(" in example:
